@@ -1,0 +1,14 @@
+# Notes
+
+## Open questions about the spec
+- **What does "settled" mean?** No peer can see the whole fleet, so it's taken to be a local sign: the peer's estimate has held still, and the shares that arrive have agreed with it, for several messages in a row. The caller chooses how closely and how many.
+- **How little weight is too little?** The caller chooses, as a fraction of the weight that a peer starts with.
+- **What is a reading?** A whole number, in a unit that the caller chooses, since sums of floats aren't exact.
+
+## Rules that must always hold
+1. The value and weight that peers hold, plus what's in transit, add up exactly to what was contributed: each peer's latest reading, and one unit of weight each.
+2. A repeated or outdated message changes nothing.
+3. A later message makes up for all the earlier ones that were lost.
+4. A peer that holds too little weight says that it has no reliable estimate.
+5. If readings hold still and messages keep getting through, every peer's estimate comes to the true average, and settles.
+6. A peer never calls itself settled without hearing others agree, and stops when it hears one disagree.

@@ -1,0 +1,2 @@
+# gossip
+A Stet package that lets peers with changing readings agree on their average, with no central server.
