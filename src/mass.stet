@@ -1,0 +1,48 @@
+// Exact amounts of value and weight. They're integers of any size, so no sum is ever rounded, and a
+// running total can't overflow however long a peer runs.
+
+import big { Integer }
+
+// How many steps one unit of value or weight is divided into. Rounding a share to a whole step
+// disturbs an estimate by far less than an F64 of ordinary size can show.
+pub const steps_per_unit: i128 = 1 << 64
+
+// An amount of value and an amount of weight that travel together. Both are counted in steps.
+pub data Mass { value: Integer, weight: Integer }
+
+pub fn Mass.zero() -> Mass {
+  Mass { value: Integer.from_int(0), weight: Integer.from_int(0) }
+}
+
+// What a peer with this reading puts in: the reading, and one unit of weight.
+pub fn Mass.contributed(reading: Int) -> Mass {
+  unit = Integer.from_i128(steps_per_unit)
+  Mass { value: unit.mul_int(reading), weight: unit }
+}
+
+pub fn Mass.plus(self, other: Mass) -> Mass {
+  Mass { value: @value.add(other.value), weight: @weight.add(other.weight) }
+}
+
+pub fn Mass.minus(self, other: Mass) -> Mass {
+  Mass { value: @value.sub(other.value), weight: @weight.sub(other.weight) }
+}
+
+// One of `parts` equal parts, rounded toward zero.
+pub fn Mass.divided(self, parts: Int) -> Mass {
+  require parts >= 1
+
+  Mass { value: quotient(@value, parts), weight: quotient(@weight, parts) }
+}
+
+// The value for each unit of weight, or none if there's no weight or no F64 is that large.
+pub fn Mass.average(self) -> F64? {
+  if @weight.sign() <= 0 { none } else { @value.divide_to_float(@weight) }
+}
+
+fn quotient(amount: Integer, parts: Int) -> Integer {
+  require parts >= 1
+
+  division = amount.div_rem_truncated(Integer.from_int(parts)) else panic("parts is at least 1")
+  division.quotient
+}
