@@ -11,9 +11,28 @@ pub module
 import ./src/link { Link }
 import ./src/mass
 import ./src/message
+import ./src/streak { Streak }
 
 pub type Mass = mass.Mass
 pub type Message = message.Message
+
+// When a peer trusts its estimate. These don't affect what it sends, so peers may differ in them.
+pub data Options {
+  // How far apart two figures may be and still agree, in the unit of the readings.
+  tolerance: Tolerance = 0.01,
+  // How many shares in a row have to agree before the estimate is settled.
+  settle_after: ShareCount = 10,
+  // The least weight that gives an estimate, as a percentage of what a peer starts with.
+  min_weight_percent: Percent = 1,
+}
+
+pub type Tolerance = F64 where it >= 0.0
+pub type ShareCount = Int where it >= 1
+pub type Percent = Int where 1 <= it <= 100
+
+// What a peer can say about the fleet's average. It's unreliable while the peer holds too little
+// weight, and settled while the peer and the shares that reach it agree.
+pub type Estimate = unreliable | unsettled(F64) | settled(F64)
 
 // One member of the fleet.
 pub type Peer {
@@ -22,6 +41,8 @@ pub type Peer {
   pub readonly held: Mass,
   links: Map<Text, Link>,
   messages_sent: Size,
+  options: Options,
+  streak: Streak,
 }
 
 // What became of a message. One that's repeated, or was overtaken by a later one, is outdated.
@@ -36,8 +57,16 @@ Misaddressed is Shown {
 
 // Starts a peer. No two peers in a fleet may have the same name. A reading is a whole number, so
 // choose a unit that's fine enough, such as thousandths.
-pub fn Peer.new(name: Str, reading: Int) -> Peer {
-  Peer { name, reading, held: Mass.contributed(reading), links: Map(), messages_sent: 0 }
+pub fn Peer.new(name: Str, reading: Int, options: Options = Options {}) -> Peer {
+  Peer {
+    name,
+    reading,
+    held: Mass.contributed(reading),
+    links: Map(),
+    messages_sent: 0,
+    options,
+    streak: Streak.new(),
+  }
 }
 
 // Replaces this peer's reading. The difference spreads with its next shares.
@@ -62,8 +91,26 @@ pub fn Peer.receive(edit self, message: Message) -> Receipt fails Misaddressed {
   edit link = @links.get_or_insert(message.from, Link.new())
   if not link.is_news(message.sequence) { return :outdated }
 
-  @held = @held.plus(message.total.minus(link.received))
+  share = message.total.minus(link.received)
+  @held = @held.plus(share)
   link.received = message.total
   link.last_sequence = message.sequence
+
+  // An empty share says nothing about its sender's estimate, for or against.
+  if not share.is_zero() {
+    @streak.observe(share.average(), @held.average(), @options.tolerance)
+  }
+
   :accepted
+}
+
+// This peer's current estimate of the average reading, in the unit of the readings.
+pub fn Peer.estimate(self) -> Estimate {
+  if not @held.weighs_at_least(@options.min_weight_percent) { return :unreliable }
+  average = @held.average() else return :unreliable
+
+  // A new reading may have moved the estimate since the last share came.
+  is_steady =
+    @streak.length >= @options.settle_after and @streak.is_near(average, @options.tolerance)
+  if is_steady { :settled(average) } else { :unsettled(average) }
 }

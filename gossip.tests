@@ -60,3 +60,96 @@ test "a peer that's among its own neighbors gets its share back" {
   expect ann.receive(message) == :accepted
   expect ann.held == quarters(40, 4)
 }
+
+fn exchange(edit a: Peer, edit b: Peer, times: Int) {
+  for _ in 0..times {
+    expect b.receive(a.share_with(b.name)) == :accepted
+    expect a.receive(b.share_with(a.name)) == :accepted
+  }
+}
+
+fn is_settled_at(peer: Peer, average: F64) -> Bool {
+  peer.estimate() is :settled(figure) and (figure - average).abs() < 0.000001
+}
+
+test "a peer that has heard nothing estimates its own reading, and isn't settled" {
+  var ann = Peer("ann", 10)
+  expect ann.estimate() == :unsettled(10.0)
+  _ = ann.share_with("bob")
+  expect ann.estimate() == :unsettled(10.0)
+}
+
+test "two peers settle on their average, and follow a reading that changes" {
+  var ann = Peer("ann", 10), bob = Peer("bob", -45)
+  exchange(edit ann, edit bob, 30)
+  expect is_settled_at(ann, -17.5) and is_settled_at(bob, -17.5)
+
+  ann.set_reading(11)
+  expect ann.estimate() is :unsettled(_)
+  exchange(edit ann, edit bob, 1)
+  expect bob.estimate() is :unsettled(_)
+  exchange(edit ann, edit bob, 30)
+  expect is_settled_at(ann, -17.0) and is_settled_at(bob, -17.0)
+}
+
+test "the first share sets the level, and settle_after more have to agree with it" {
+  var ann = Peer("ann", 5), bob = Peer("bob", 5, Options { settle_after: 3 })
+  exchange(edit ann, edit bob, 3)
+  expect bob.estimate() == :unsettled(5.0)
+  exchange(edit ann, edit bob, 1)
+  expect bob.estimate() == :settled(5.0)
+}
+
+test "repeats of one message don't settle a peer" {
+  var ann = Peer("ann", 5), bob = Peer("bob", 5)
+  message = ann.share_with("bob")
+  for _ in 0..50 { _ = bob.receive(message) }
+  expect bob.estimate() == :unsettled(5.0)
+}
+
+test "a share that disagrees unsettles a peer, even if it's too small to move the estimate" {
+  var ann = Peer("ann", 5), bob = Peer("bob", 5), cal = Peer("cal", 6)
+  exchange(edit ann, edit bob, 30)
+  for _ in 0..20 { _ = cal.share_with("elsewhere") }
+  expect bob.receive(cal.share_with("bob")) == :accepted
+  expect bob.estimate() is :unsettled(figure) and (figure - 5.0).abs() < 0.000001
+}
+
+test "a slow drift isn't settled, though each step is within the tolerance" {
+  options = Options { tolerance: 4.0 }
+  var ann = Peer("ann", 0, options), bob = Peer("bob", 0, options)
+  for reading in 1..100 {
+    ann.set_reading(reading)
+    exchange(edit ann, edit bob, 1)
+    expect bob.estimate() is :unsettled(_)
+  }
+}
+
+test "a peer with too little weight has no estimate, until weight comes back" {
+  var ann = Peer("ann", 10, Options { min_weight_percent: 25 }), bob = Peer("bob", 10)
+  for _ in 0..2 { _ = ann.share_with("bob") }
+  expect ann.estimate() == :unsettled(10.0)
+  _ = ann.share_with("bob")
+  expect ann.estimate() == :unreliable
+  expect ann.receive(bob.share_with("ann")) == :accepted
+  expect ann.estimate() == :unsettled(10.0)
+}
+
+test "peers recover from an outage that drained them to the last step" {
+  var ann = Peer("ann", 10), bob = Peer("bob", 41)
+  exchange(edit ann, edit bob, 30)
+  for _ in 0..500 {
+    _ = ann.share_with("bob")
+    _ = bob.share_with("ann")
+  }
+
+  expect ann.estimate() == :unreliable and bob.estimate() == :unreliable
+  exchange(edit ann, edit bob, 40)
+  expect is_settled_at(ann, 25.5) and is_settled_at(bob, 25.5)
+}
+
+test "the largest and smallest readings have an exact average" {
+  var ann = Peer("ann", Int.max_value()), bob = Peer("bob", Int.min_value())
+  exchange(edit ann, edit bob, 100)
+  expect is_settled_at(ann, -0.5) and is_settled_at(bob, -0.5)
+}

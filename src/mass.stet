@@ -35,6 +35,13 @@ pub fn Mass.divided(self, parts: Int) -> Mass {
   Mass { value: quotient(@value, parts), weight: quotient(@weight, parts) }
 }
 
+pub fn Mass.is_zero(self) -> Bool { @value.is_zero() and @weight.is_zero() }
+
+// Whether the weight is at least this percentage of one unit.
+pub fn Mass.weighs_at_least(self, percent: Int) -> Bool {
+  @weight.mul_int(100).compare(Integer.from_i128(steps_per_unit).mul_int(percent)) >= 0
+}
+
 // The value for each unit of weight, or none if there's no weight or no F64 is that large.
 pub fn Mass.average(self) -> F64? {
   if @weight.sign() <= 0 { none } else { @value.divide_to_float(@weight) }
