@@ -77,7 +77,19 @@ pub fn Peer.set_reading(edit self, reading: Int) {
 
 // Hands half of what this peer holds to a neighbor, and returns the message to send there.
 pub fn Peer.share_with(edit self, neighbor: Str) -> Message {
-  share = @held.divided(2)
+  @hand_over(neighbor, @held.divided(2))
+}
+
+// Splits what this peer holds equally among itself and these neighbors, and returns a message for
+// each, in order. Calling share_with for each would leave almost nothing for the last of many.
+pub fn Peer.share_among(edit self, neighbors: [Text]) -> List<Message> {
+  share = @held.divided(neighbors.size + 1)
+  var messages = List<Message>()
+  for neighbor in neighbors { messages.push(@hand_over(neighbor, share)) }
+  messages
+}
+
+fn Peer.hand_over(edit self, neighbor: Str, share: Mass) -> Message {
   edit link = @links.get_or_insert(neighbor, Link.new())
   link.sent = link.sent.plus(share)
   @held = @held.minus(share)

@@ -14,6 +14,27 @@ test "a share moves half of what a peer holds to its neighbor" {
   expect bob.held == quarters(180, 6)
 }
 
+test "sharing among several neighbors gives each as much as the peer keeps" {
+  var ann = Peer("ann", 10)
+  messages = ann.share_among(["bob", "cal", "dee"])
+  expect messages.map(message => message.to) == ["bob", "cal", "dee"]
+  expect messages.all(message => message.total == quarters(10, 1))
+  expect ann.held == quarters(10, 1)
+}
+
+test "what doesn't divide evenly stays with the peer" {
+  var ann = Peer("ann", each(10, -10))
+  messages = ann.share_among(["bob", "cal"])
+  expect ann.held != messages[0].total
+  expect ann.held.plus(messages[0].total).plus(messages[1].total) == quarters(4 * ann.reading, 4)
+}
+
+test "a neighbor that's listed twice gets two shares, and an empty list changes nothing" {
+  var ann = Peer("ann", 10)
+  expect ann.share_among([]).is_empty() and ann == Peer("ann", 10)
+  expect ann.share_among(["bob", "cal", "bob"])[2].total == quarters(20, 2)
+}
+
 test "a new reading replaces the old one, even after some of that was handed over" {
   var ann = Peer("ann", 10)
   _ = ann.share_with("bob")
