@@ -4,6 +4,7 @@
 - **What does "settled" mean?** No peer can see the whole fleet, so it's taken to be a local sign: the peer's estimate has held still, and the shares that arrive have agreed with it, for several messages in a row. The caller chooses how closely and how many.
 - **How little weight is too little?** The caller chooses, as a fraction of the weight that a peer starts with.
 - **What is a reading?** A whole number, in a unit that the caller chooses, since sums of floats aren't exact.
+- **What if a peer dies?** The spec doesn't say, but its neighbors would pour weight into it until nobody had an estimate. So a caller can write off a silent neighbor. Deciding when is the caller's job.
 
 ## Rules that must always hold
 1. The value and weight that peers hold, plus what's in transit, add up exactly to what was contributed: each peer's latest reading, and one unit of weight each.

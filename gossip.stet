@@ -91,8 +91,14 @@ pub fn Peer.share_among(edit self, neighbors: [Text]) -> List<Message> {
 
 fn Peer.hand_over(edit self, neighbor: Str, share: Mass) -> Message {
   edit link = @links.get_or_insert(neighbor, Link.new())
-  link.sent = link.sent.plus(share)
-  @held = @held.minus(share)
+
+  // One that's written off gets no share, but still gets a message, so that if it has written this
+  // peer off too, the two can find each other again.
+  if not link.is_written_off {
+    link.sent = link.sent.plus(share)
+    @held = @held.minus(share)
+  }
+
   @messages_sent += 1
   Message { from: @name, to: neighbor, sequence: @messages_sent, total: link.sent }
 }
@@ -103,10 +109,12 @@ pub fn Peer.receive(edit self, message: Message) -> Receipt fails Misaddressed {
   edit link = @links.get_or_insert(message.from, Link.new())
   if not link.is_news(message.sequence) { return :outdated }
 
-  share = message.total.minus(link.received)
-  @held = @held.plus(share)
+  before = link.balance()
   link.received = message.total
   link.last_sequence = message.sequence
+  link.is_written_off = false
+  share = link.balance().minus(before)
+  @held = @held.plus(share)
 
   // An empty share says nothing about its sender's estimate, for or against.
   if not share.is_zero() {
@@ -114,6 +122,18 @@ pub fn Peer.receive(edit self, message: Message) -> Receipt fails Misaddressed {
   }
 
   :accepted
+}
+
+// Gives up on a neighbor that has gone silent: takes back all that was sent there, gives up all
+// that came from there, and hands it no more. Once all its neighbors have done so, its reading is
+// out of the average. This is undone by the next message from it that's accepted.
+pub fn Peer.write_off(edit self, neighbor: Str) {
+  edit link = @links.get_or_insert(neighbor, Link.new())
+  if link.is_written_off { return }
+
+  @held = @held.minus(link.balance())
+  link.is_written_off = true
+  @streak = Streak.new()
 }
 
 // This peer's current estimate of the average reading, in the unit of the readings.

@@ -174,3 +174,59 @@ test "the largest and smallest readings have an exact average" {
   exchange(edit ann, edit bob, 100)
   expect is_settled_at(ann, -0.5) and is_settled_at(bob, -0.5)
 }
+
+test "writing off a dead neighbor takes its reading out, and brings back what was sent to it" {
+  var ann = Peer("ann", 10), bob = Peer("bob", 20), cal = Peer("cal", 90)
+  for _ in 0..60 {
+    exchange(edit ann, edit bob, 1)
+    exchange(edit bob, edit cal, 1)
+  }
+
+  expect is_settled_at(ann, 40.0)
+  for _ in 0..40 {
+    exchange(edit ann, edit bob, 1)
+    _ = bob.share_with("cal")
+  }
+
+  expect ann.estimate() == :unreliable
+  bob.write_off("cal")
+  expect ann.held.plus(bob.held) == quarters(120, 8)
+  exchange(edit ann, edit bob, 40)
+  expect is_settled_at(ann, 15.0) and is_settled_at(bob, 15.0)
+}
+
+test "a neighbor that's written off gets no more, even if it was never heard from" {
+  var ann = Peer("ann", 10)
+  ann.write_off("bob")
+  expect ann.share_with("bob").total.is_zero()
+  expect ann.held == quarters(40, 4)
+}
+
+test "neither writing off again nor a repeated message disturbs a write-off" {
+  var ann = Peer("ann", 10), bob = Peer("bob", 40)
+  message = bob.share_with("ann")
+  expect ann.receive(message) == :accepted
+  ann.write_off("bob")
+
+  before = copy ann
+  ann.write_off("bob")
+  expect ann.receive(message) == :outdated
+  expect ann == before and ann.held == quarters(40, 4)
+}
+
+test "a write-off unsettles a peer" {
+  var ann = Peer("ann", 5), bob = Peer("bob", 5)
+  exchange(edit ann, edit bob, 30)
+  ann.write_off("bob")
+  expect ann.estimate() == :unsettled(5.0)
+}
+
+test "peers that wrote each other off come together again" {
+  var ann = Peer("ann", 10), bob = Peer("bob", 40)
+  exchange(edit ann, edit bob, 30)
+  ann.write_off("bob")
+  bob.write_off("ann")
+  expect ann.estimate() == :unsettled(10.0) and bob.estimate() == :unsettled(40.0)
+  exchange(edit ann, edit bob, 40)
+  expect is_settled_at(ann, 25.0) and is_settled_at(bob, 25.0)
+}

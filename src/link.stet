@@ -6,6 +6,8 @@ pub data Link {
   sent: Mass,
   received: Mass,
   last_sequence: Size?,  // That of the newest message from the neighbor, if one has come.
+  // The totals are kept while the neighbor is written off, since it may turn out to be alive.
+  is_written_off: Bool = false,
 }
 
 pub fn Link.new() -> Link {
@@ -16,4 +18,9 @@ pub fn Link.new() -> Link {
 pub fn Link.is_news(self, sequence: Size) -> Bool {
   last = @last_sequence else return true
   sequence > last
+}
+
+// What the peer has gained by this link, which is negative if it has sent more than it received.
+pub fn Link.balance(self) -> Mass {
+  if @is_written_off { Mass.zero() } else { @received.minus(@sent) }
 }

@@ -7,7 +7,9 @@ import big { Integer }
 // disturbs an estimate by far less than an F64 of ordinary size can show.
 pub const steps_per_unit: i128 = 1 << 64
 
-// An amount of value and an amount of weight that travel together. Both are counted in steps.
+// An amount of value and an amount of weight that travel together. Both are counted in steps. A
+// weight can be negative for a while after a neighbor is written off, and is then shared like any
+// other.
 pub data Mass { value: Integer, weight: Integer }
 
 pub fn Mass.zero() -> Mass {
