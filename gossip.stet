@@ -13,6 +13,8 @@ import ./src/mass
 import ./src/message
 import ./src/streak { Streak }
 
+pub type Stamp = message.Stamp
+
 pub type Mass = mass.Mass
 pub type Message = message.Message
 
@@ -37,6 +39,7 @@ pub type Estimate = unreliable | unsettled(F64) | settled(F64)
 // One member of the fleet.
 pub type Peer {
   pub readonly name: Text,
+  pub readonly run: Int,
   pub readonly reading: Int,
   pub readonly held: Mass,
   links: Map<Text, Link>,
@@ -48,18 +51,26 @@ pub type Peer {
 // What became of a message. One that's repeated, or was overtaken by a later one, is outdated.
 pub type Receipt = accepted | outdated
 
-// The message is for the peer that's named here. Accepting it too would count its shares twice.
-pub data Misaddressed { to: Text }
+// Why a message wasn't for this peer. Accepting it would count its shares twice.
+pub type Misaddressed = other_peer(Text) | later_run(Int)
 
 Misaddressed is Shown {
-  fn text(self) -> Text { "the message is for another peer, {@to}" }
+  fn text(self) -> Text {
+    match self {
+      :other_peer(name) => "the message is for another peer, {name}"
+      :later_run(run) =>
+        "this peer's name was used with a higher run, {run}, so restart it above that"
+    }
+  }
 }
 
-// Starts a peer. No two peers in a fleet may have the same name. A reading is a whole number, so
-// choose a unit that's fine enough, such as thousandths.
-pub fn Peer.new(name: Str, reading: Int, options: Options = Options {}) -> Peer {
+// Starts a peer. No two peers in a fleet may have the same name. `run` has to be higher each time
+// that a peer of this name starts, as the time is, so that its neighbors can tell that it
+// restarted. A reading is a whole number, so choose a unit that's fine enough, such as thousandths.
+pub fn Peer.new(name: Str, run: Int, reading: Int, options: Options = Options {}) -> Peer {
   Peer {
     name,
+    run,
     reading,
     held: Mass.contributed(reading),
     links: Map(),
@@ -100,19 +111,19 @@ fn Peer.hand_over(edit self, neighbor: Str, share: Mass) -> Message {
   }
 
   @messages_sent += 1
-  Message { from: @name, to: neighbor, sequence: @messages_sent, total: link.sent }
+  stamp = Stamp { run: @run, sequence: @messages_sent }
+  Message { from: @name, stamp, to: neighbor, to_run: link.latest?.run, total: link.sent }
 }
 
 // Folds in a message, along with any earlier ones from its sender that haven't arrived.
 pub fn Peer.receive(edit self, message: Message) -> Receipt fails Misaddressed {
-  if message.to != @name { fail Misaddressed { to: message.to } }
+  if message.to != @name { fail :other_peer(message.to) }
+  if message.to_run is some(run) and run > @run { fail :later_run(run) }
   edit link = @links.get_or_insert(message.from, Link.new())
-  if not link.is_news(message.sequence) { return :outdated }
+  if not link.is_news(message.stamp) { return :outdated }
 
   before = link.balance()
-  link.received = message.total
-  link.last_sequence = message.sequence
-  link.is_written_off = false
+  link.accept(message, @run)
   share = link.balance().minus(before)
   @held = @held.plus(share)
 

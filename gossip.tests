@@ -7,7 +7,7 @@ fn quarters(value: Int, weight: Int) -> Mass {
 }
 
 test "a share moves half of what a peer holds to its neighbor" {
-  var ann = Peer("ann", 10), bob = Peer("bob", 40)
+  var ann = Peer("ann", 1, 10), bob = Peer("bob", 1, 40)
   message = ann.share_with("bob")
   expect ann.held == quarters(20, 2)
   expect bob.receive(message) == :accepted
@@ -15,7 +15,7 @@ test "a share moves half of what a peer holds to its neighbor" {
 }
 
 test "sharing among several neighbors gives each as much as the peer keeps" {
-  var ann = Peer("ann", 10)
+  var ann = Peer("ann", 1, 10)
   messages = ann.share_among(["bob", "cal", "dee"])
   expect messages.map(message => message.to) == ["bob", "cal", "dee"]
   expect messages.all(message => message.total == quarters(10, 1))
@@ -23,20 +23,20 @@ test "sharing among several neighbors gives each as much as the peer keeps" {
 }
 
 test "what doesn't divide evenly stays with the peer" {
-  var ann = Peer("ann", each(10, -10))
+  var ann = Peer("ann", 1, each(10, -10))
   messages = ann.share_among(["bob", "cal"])
   expect ann.held != messages[0].total
   expect ann.held.plus(messages[0].total).plus(messages[1].total) == quarters(4 * ann.reading, 4)
 }
 
 test "a neighbor that's listed twice gets two shares, and an empty list changes nothing" {
-  var ann = Peer("ann", 10)
-  expect ann.share_among([]).is_empty() and ann == Peer("ann", 10)
+  var ann = Peer("ann", 1, 10)
+  expect ann.share_among([]).is_empty() and ann == Peer("ann", 1, 10)
   expect ann.share_among(["bob", "cal", "bob"])[2].total == quarters(20, 2)
 }
 
 test "a new reading replaces the old one, even after some of that was handed over" {
-  var ann = Peer("ann", 10)
+  var ann = Peer("ann", 1, 10)
   _ = ann.share_with("bob")
   ann.set_reading(-3)
   expect ann.reading == -3
@@ -44,14 +44,14 @@ test "a new reading replaces the old one, even after some of that was handed ove
 }
 
 test "a later message makes up for a lost one" {
-  var ann = Peer("ann", 10), bob = Peer("bob", 40)
+  var ann = Peer("ann", 1, 10), bob = Peer("bob", 1, 40)
   _ = ann.share_with("bob")
   expect bob.receive(ann.share_with("bob")) == :accepted
   expect bob.held == quarters(190, 7)
 }
 
 test "a repeated or overtaken message changes nothing" {
-  var ann = Peer("ann", 10), bob = Peer("bob", 40)
+  var ann = Peer("ann", 1, 10), bob = Peer("bob", 1, 40)
   first = ann.share_with("bob")
   second = ann.share_with("bob")
   expect bob.receive(second) == :accepted
@@ -62,7 +62,7 @@ test "a repeated or overtaken message changes nothing" {
 }
 
 test "one sender's messages don't make another's outdated" {
-  var ann = Peer("ann", 10), bob = Peer("bob", 40), cal = Peer("cal", 0)
+  var ann = Peer("ann", 1, 10), bob = Peer("bob", 1, 40), cal = Peer("cal", 1, 0)
   _ = ann.share_with("cal")
   expect cal.receive(ann.share_with("cal")) == :accepted
   expect cal.receive(bob.share_with("cal")) == :accepted
@@ -70,13 +70,13 @@ test "one sender's messages don't make another's outdated" {
 }
 
 test "a message for another peer is refused" {
-  var ann = Peer("ann", 10), cal = Peer("cal", 0)
-  expect cal.receive(ann.share_with("bob")) fails Misaddressed { to: "bob" }
-  expect cal == Peer("cal", 0)
+  var ann = Peer("ann", 1, 10), cal = Peer("cal", 1, 0)
+  expect cal.receive(ann.share_with("bob")) fails :other_peer("bob")
+  expect cal == Peer("cal", 1, 0)
 }
 
 test "a peer that's among its own neighbors gets its share back" {
-  var ann = Peer("ann", 10)
+  var ann = Peer("ann", 1, 10)
   message = ann.share_with("ann")
   expect ann.receive(message) == :accepted
   expect ann.held == quarters(40, 4)
@@ -94,14 +94,14 @@ fn is_settled_at(peer: Peer, average: F64) -> Bool {
 }
 
 test "a peer that has heard nothing estimates its own reading, and isn't settled" {
-  var ann = Peer("ann", 10)
+  var ann = Peer("ann", 1, 10)
   expect ann.estimate() == :unsettled(10.0)
   _ = ann.share_with("bob")
   expect ann.estimate() == :unsettled(10.0)
 }
 
 test "two peers settle on their average, and follow a reading that changes" {
-  var ann = Peer("ann", 10), bob = Peer("bob", -45)
+  var ann = Peer("ann", 1, 10), bob = Peer("bob", 1, -45)
   exchange(edit ann, edit bob, 30)
   expect is_settled_at(ann, -17.5) and is_settled_at(bob, -17.5)
 
@@ -114,7 +114,7 @@ test "two peers settle on their average, and follow a reading that changes" {
 }
 
 test "the first share sets the level, and settle_after more have to agree with it" {
-  var ann = Peer("ann", 5), bob = Peer("bob", 5, Options { settle_after: 3 })
+  var ann = Peer("ann", 1, 5), bob = Peer("bob", 1, 5, Options { settle_after: 3 })
   exchange(edit ann, edit bob, 3)
   expect bob.estimate() == :unsettled(5.0)
   exchange(edit ann, edit bob, 1)
@@ -122,14 +122,14 @@ test "the first share sets the level, and settle_after more have to agree with i
 }
 
 test "repeats of one message don't settle a peer" {
-  var ann = Peer("ann", 5), bob = Peer("bob", 5)
+  var ann = Peer("ann", 1, 5), bob = Peer("bob", 1, 5)
   message = ann.share_with("bob")
   for _ in 0..50 { _ = bob.receive(message) }
   expect bob.estimate() == :unsettled(5.0)
 }
 
 test "a share that disagrees unsettles a peer, even if it's too small to move the estimate" {
-  var ann = Peer("ann", 5), bob = Peer("bob", 5), cal = Peer("cal", 6)
+  var ann = Peer("ann", 1, 5), bob = Peer("bob", 1, 5), cal = Peer("cal", 1, 6)
   exchange(edit ann, edit bob, 30)
   for _ in 0..20 { _ = cal.share_with("elsewhere") }
   expect bob.receive(cal.share_with("bob")) == :accepted
@@ -138,7 +138,7 @@ test "a share that disagrees unsettles a peer, even if it's too small to move th
 
 test "a slow drift isn't settled, though each step is within the tolerance" {
   options = Options { tolerance: 4.0 }
-  var ann = Peer("ann", 0, options), bob = Peer("bob", 0, options)
+  var ann = Peer("ann", 1, 0, options), bob = Peer("bob", 1, 0, options)
   for reading in 1..100 {
     ann.set_reading(reading)
     exchange(edit ann, edit bob, 1)
@@ -147,7 +147,7 @@ test "a slow drift isn't settled, though each step is within the tolerance" {
 }
 
 test "a peer with too little weight has no estimate, until weight comes back" {
-  var ann = Peer("ann", 10, Options { min_weight_percent: 25 }), bob = Peer("bob", 10)
+  var ann = Peer("ann", 1, 10, Options { min_weight_percent: 25 }), bob = Peer("bob", 1, 10)
   for _ in 0..2 { _ = ann.share_with("bob") }
   expect ann.estimate() == :unsettled(10.0)
   _ = ann.share_with("bob")
@@ -157,7 +157,7 @@ test "a peer with too little weight has no estimate, until weight comes back" {
 }
 
 test "peers recover from an outage that drained them to the last step" {
-  var ann = Peer("ann", 10), bob = Peer("bob", 41)
+  var ann = Peer("ann", 1, 10), bob = Peer("bob", 1, 41)
   exchange(edit ann, edit bob, 30)
   for _ in 0..500 {
     _ = ann.share_with("bob")
@@ -170,13 +170,13 @@ test "peers recover from an outage that drained them to the last step" {
 }
 
 test "the largest and smallest readings have an exact average" {
-  var ann = Peer("ann", Int.max_value()), bob = Peer("bob", Int.min_value())
+  var ann = Peer("ann", 1, Int.max_value()), bob = Peer("bob", 1, Int.min_value())
   exchange(edit ann, edit bob, 100)
   expect is_settled_at(ann, -0.5) and is_settled_at(bob, -0.5)
 }
 
 test "writing off a dead neighbor takes its reading out, and brings back what was sent to it" {
-  var ann = Peer("ann", 10), bob = Peer("bob", 20), cal = Peer("cal", 90)
+  var ann = Peer("ann", 1, 10), bob = Peer("bob", 1, 20), cal = Peer("cal", 1, 90)
   for _ in 0..60 {
     exchange(edit ann, edit bob, 1)
     exchange(edit bob, edit cal, 1)
@@ -196,14 +196,14 @@ test "writing off a dead neighbor takes its reading out, and brings back what wa
 }
 
 test "a neighbor that's written off gets no more, even if it was never heard from" {
-  var ann = Peer("ann", 10)
+  var ann = Peer("ann", 1, 10)
   ann.write_off("bob")
   expect ann.share_with("bob").total.is_zero()
   expect ann.held == quarters(40, 4)
 }
 
 test "neither writing off again nor a repeated message disturbs a write-off" {
-  var ann = Peer("ann", 10), bob = Peer("bob", 40)
+  var ann = Peer("ann", 1, 10), bob = Peer("bob", 1, 40)
   message = bob.share_with("ann")
   expect ann.receive(message) == :accepted
   ann.write_off("bob")
@@ -215,18 +215,61 @@ test "neither writing off again nor a repeated message disturbs a write-off" {
 }
 
 test "a write-off unsettles a peer" {
-  var ann = Peer("ann", 5), bob = Peer("bob", 5)
+  var ann = Peer("ann", 1, 5), bob = Peer("bob", 1, 5)
   exchange(edit ann, edit bob, 30)
   ann.write_off("bob")
   expect ann.estimate() == :unsettled(5.0)
 }
 
 test "peers that wrote each other off come together again" {
-  var ann = Peer("ann", 10), bob = Peer("bob", 40)
+  var ann = Peer("ann", 1, 10), bob = Peer("bob", 1, 40)
   exchange(edit ann, edit bob, 30)
   ann.write_off("bob")
   bob.write_off("ann")
   expect ann.estimate() == :unsettled(10.0) and bob.estimate() == :unsettled(40.0)
   exchange(edit ann, edit bob, 40)
   expect is_settled_at(ann, 25.0) and is_settled_at(bob, 25.0)
+}
+
+test "a peer that restarts is counted once, with its new reading" {
+  var ann = Peer("ann", 1, 10), bob = Peer("bob", 1, 40)
+  exchange(edit ann, edit bob, 30)
+  bob = Peer("bob", 2, 20)
+
+  // Ann doesn't know yet, and her total for the old run is no gift to the new one.
+  expect bob.receive(ann.share_with("bob")) == :accepted
+  expect bob.held == quarters(80, 4)
+  expect ann.receive(bob.share_with("ann")) == :accepted
+  expect ann.held == quarters(80, 6)
+  exchange(edit ann, edit bob, 40)
+  expect is_settled_at(ann, 15.0) and is_settled_at(bob, 15.0)
+}
+
+test "a message from an earlier run is outdated, however high its sequence" {
+  var ann = Peer("ann", 1, 10), bob = Peer("bob", 1, 40)
+  exchange(edit ann, edit bob, 5)
+  straggler = bob.share_with("ann")
+  bob = Peer("bob", 2, 20)
+  exchange(edit ann, edit bob, 1)
+
+  before = copy ann
+  expect ann.receive(straggler) == :outdated
+  expect ann == before
+}
+
+test "a peer that restarts with a lower run is told so" {
+  var ann = Peer("ann", 1, 10), bob = Peer("bob", 7, 40)
+  exchange(edit ann, edit bob, 1)
+  bob = Peer("bob", 6, 40)
+  expect bob.receive(ann.share_with("bob")) fails :later_run(7)
+  expect bob == Peer("bob", 6, 40)
+}
+
+test "a peer that restarts with the same run is put right once it has caught up on messages" {
+  var ann = Peer("ann", 1, 10), bob = Peer("bob", 1, 40)
+  exchange(edit ann, edit bob, 30)
+  bob = Peer("bob", 1, 20)
+  for _ in 0..30 { expect ann.receive(bob.share_with("ann")) == :outdated }
+  exchange(edit ann, edit bob, 40)
+  expect is_settled_at(ann, 15.0) and is_settled_at(bob, 15.0)
 }

@@ -1,23 +1,36 @@
 // One peer's account of what has passed between it and one neighbor.
 
 import ./mass { Mass }
+import ./message { Message, Stamp }
 
 pub data Link {
   sent: Mass,
   received: Mass,
-  last_sequence: Size?,  // That of the newest message from the neighbor, if one has come.
+  latest: Stamp?,  // That of the newest message from the neighbor, if one has come.
   // The totals are kept while the neighbor is written off, since it may turn out to be alive.
   is_written_off: Bool = false,
 }
 
 pub fn Link.new() -> Link {
-  Link { sent: Mass.zero(), received: Mass.zero(), last_sequence: none }
+  Link { sent: Mass.zero(), received: Mass.zero(), latest: none }
 }
 
-// Whether a message with this number is later than every one that has come.
-pub fn Link.is_news(self, sequence: Size) -> Bool {
-  last = @last_sequence else return true
-  sequence > last
+// Whether a message with this stamp is later than every one that has come.
+pub fn Link.is_news(self, stamp: Stamp) -> Bool {
+  latest = @latest else return true
+  stamp.run > latest.run or (stamp.run == latest.run and stamp.sequence > latest.sequence)
+}
+
+// Brings the account up to date with a message that's news, for a peer that's in this run.
+pub fn Link.accept(edit self, message: Message, run: Int) {
+  // A neighbor that has restarted has lost what it was sent, so the account starts again. Otherwise
+  // its new run would be handed the whole history of the link in one share.
+  if @latest is some(latest) and latest.run != message.stamp.run { @sent = Mass.zero() }
+
+  // In the same way, the sender will take back a total that was meant for this peer's earlier run.
+  @received = if message.is_for_run(run) { message.total } else { Mass.zero() }
+  @latest = message.stamp
+  @is_written_off = false
 }
 
 // What the peer has gained by this link, which is negative if it has sent more than it received.

@@ -7,10 +7,17 @@ import ./mass { Mass }
 // newest share, so only the latest one has to arrive.
 pub data Message {
   from: Text,
+  stamp: Stamp,
   to: Text,
-  sequence: Size,  // A sender's later messages have higher numbers.
+  to_run: Int?,  // The recipient's latest run that the sender has heard from, if any.
   total: Mass,
 }
+
+// Puts one sender's messages in order: by its run, and then by their sequence within that run.
+pub data Stamp { run: Int, sequence: Size }
+
+// Whether the total is meant for this run of the recipient.
+pub fn Message.is_for_run(self, run: Int) -> Bool { @to_run is none or @to_run == run }
 
 pub Message is Bytes
 

@@ -5,7 +5,9 @@ test "a message reads back as it was written" (message: Message) {
 }
 
 fn sample() -> Message {
-  Message { from: "ann", to: "bob", sequence: 1_000_000, total: Mass.contributed(-730) }
+  run = 1_800_000_000_000
+  stamp = Stamp { run, sequence: 1_000_000 }
+  Message { from: "ann", stamp, to: "bob", to_run: run, total: Mass.contributed(-730) }
 }
 
 test "a message that's cut short or has bytes after it is refused" {
