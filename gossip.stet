@@ -4,6 +4,7 @@
 // Each peer contributes its reading as value, and one unit of weight. Peers keep handing shares of
 // both to their neighbors, until value divided by weight is the same everywhere. That's the
 // average.
+//
 // The package does no input or output: it says what to send, and folds in what arrives.
 
 pub module
@@ -13,10 +14,10 @@ import ./src/mass
 import ./src/message
 import ./src/streak { Streak }
 
-pub type Stamp = message.Stamp
-
 pub type Mass = mass.Mass
+pub type Part = mass.Part
 pub type Message = message.Message
+pub type Stamp = message.Stamp
 
 // When a peer trusts its estimate. These don't affect what it sends, so peers may differ in them.
 pub data Options {
@@ -47,6 +48,9 @@ pub type Peer {
   options: Options,
   streak: Streak,
 }
+  // A peer holds exactly what it contributed, plus what it has received, less what it has sent.
+  claim @held.steps(:value) == @contributed(:value) + @gained(:value)
+  claim @held.steps(:weight) == @contributed(:weight) + @gained(:weight)
 
 // What became of a message. One that's repeated, or was overtaken by a later one, is outdated.
 pub type Receipt = accepted | outdated
@@ -68,6 +72,9 @@ Misaddressed is Shown {
 // that a peer of this name starts, as the time is, so that its neighbors can tell that it
 // restarted. A reading is a whole number, so choose a unit that's fine enough, such as thousandths.
 pub fn Peer.new(name: Str, run: Int, reading: Int, options: Options = Options {}) -> Peer {
+  claim result.name == name and result.run == run and result.reading == reading
+  claim identical(result.options, options) and result.links.is_empty()
+
   Peer {
     name,
     run,
@@ -82,6 +89,8 @@ pub fn Peer.new(name: Str, run: Int, reading: Int, options: Options = Options {}
 
 // Replaces this peer's reading. The difference spreads with its next shares.
 pub fn Peer.set_reading(edit self, reading: Int) {
+  claim identical(self, Peer { ..old self, reading, held: @held })
+
   @held = @held.plus(Mass.contributed(reading)).minus(Mass.contributed(@reading))
   @reading = reading
 }
@@ -156,4 +165,86 @@ pub fn Peer.estimate(self) -> Estimate {
   is_steady =
     @streak.length >= @options.settle_after and @streak.is_near(average, @options.tolerance)
   if is_steady { :settled(average) } else { :unsettled(average) }
+}
+
+// The claims are written in terms of these definitions, which are never compiled. They count steps.
+
+pub spec fn Peer.contributed(self, part: Part) -> Int {
+  match part {
+    :value => @reading * (1 << 64)
+    :weight => 1 << 64
+  }
+}
+
+pub spec fn Peer.gained(self, part: Part) -> Int {
+  @links.values().sum(link => link.steps_gained(part))
+}
+
+// The running totals for one neighbor. Both are 0 while it's written off.
+pub spec fn Peer.sent_to(self, neighbor: Str, part: Part) -> Int {
+  if @links.get(neighbor) is some(link) { link.steps_sent(part) } else { 0 }
+}
+
+pub spec fn Peer.received_from(self, neighbor: Str, part: Part) -> Int {
+  if @links.get(neighbor) is some(link) { link.steps_received(part) } else { 0 }
+}
+
+// Whether every neighbor that isn't written off is one of these peers.
+pub spec fn Peer.deals_only_with(self, fleet: [Peer]) -> Bool {
+  every neighbor, link in @links {
+    link.is_written_off or any peer in fleet { peer.name == neighbor }
+  }
+}
+
+pub spec fn have_distinct_names(fleet: [Peer]) -> Bool {
+  every i in 0..fleet.size {
+    every j in 0..i { fleet[i].name != fleet[j].name }
+  }
+}
+
+// What a peer has gained in all is what it has gained from each member of its fleet.
+pub proof fn Peer.gains_add_up(self, fleet: [Peer], part: Part) {
+  require have_distinct_names(fleet), @deals_only_with(fleet)
+
+  claim @gained(part)
+    == fleet.sum(other => @received_from(other.name, part) - @sent_to(other.name, part))
+
+  prove every entry in @links.entry_list() {
+    entry.value.steps_gained(part) == fleet.sum(other => if other.name == entry.key {
+      entry.value.steps_gained(part)
+    } else {
+      0
+    })
+  } by {
+    one_has_name(fleet, entry.key, entry.value.steps_gained(part))
+  }
+
+  prove every other in fleet {
+    @received_from(other.name, part) - @sent_to(other.name, part)
+      == @links.entry_list()
+        .sum(entry => if other.name == entry.key { entry.value.steps_gained(part) } else { 0 })
+  } by {
+    one_has_key(@links, other.name, part)
+  }
+
+  sum_by_rows_or_columns(
+    @links.entry_list(),
+    fleet,
+    (entry, other) => if other.name == entry.key { entry.value.steps_gained(part) } else { 0 },
+    entry => entry.value.steps_gained(part),
+    other => @received_from(other.name, part) - @sent_to(other.name, part),
+  )
+}
+
+proof fn one_has_name(fleet: [Peer], name: Str, amount: Int) {
+  require have_distinct_names(fleet)
+
+  claim fleet.sum(peer => if peer.name == name { amount } else { 0 })
+    == if any peer in fleet { peer.name == name } { amount } else { 0 }
+}
+
+proof fn one_has_key(links: Map<Text, Link>, name: Str, part: Part) {
+  claim links.entry_list()
+      .sum(entry => if name == entry.key { entry.value.steps_gained(part) } else { 0 })
+    == if links.get(name) is some(link) { link.steps_gained(part) } else { 0 }
 }

@@ -1,6 +1,6 @@
 // One peer's account of what has passed between it and one neighbor.
 
-import ./mass { Mass }
+import ./mass { Mass, Part }
 import ./message { Message, Stamp }
 
 pub data Link {
@@ -37,3 +37,14 @@ pub fn Link.accept(edit self, message: Message, run: Int) {
 pub fn Link.balance(self) -> Mass {
   if @is_written_off { Mass.zero() } else { @received.minus(@sent) }
 }
+
+// What claims count as sent and as received. Nothing counts on a link that's written off.
+pub spec fn Link.steps_sent(self, part: Part) -> Int {
+  if @is_written_off { 0 } else { @sent.steps(part) }
+}
+
+pub spec fn Link.steps_received(self, part: Part) -> Int {
+  if @is_written_off { 0 } else { @received.steps(part) }
+}
+
+pub spec fn Link.steps_gained(self, part: Part) -> Int { @steps_received(part) - @steps_sent(part) }

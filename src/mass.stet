@@ -12,6 +12,16 @@ pub const steps_per_unit: i128 = 1 << 64
 // other.
 pub data Mass { value: Integer, weight: Integer }
 
+// Lets a claim speak of value and weight at once.
+pub type Part = value | weight
+
+pub spec fn Mass.steps(self, part: Part) -> Int {
+  match part {
+    :value => @value.value()
+    :weight => @weight.value()
+  }
+}
+
 pub fn Mass.zero() -> Mass {
   Mass { value: Integer.from_int(0), weight: Integer.from_int(0) }
 }
