@@ -97,12 +97,26 @@ pub fn Peer.set_reading(edit self, reading: Int) {
 
 // Hands half of what this peer holds to a neighbor, and returns the message to send there.
 pub fn Peer.share_with(edit self, neighbor: Str) -> Message {
+  claim @is_current(result) and result.to == neighbor
+  claim @reading == old @reading
+
+  // The peer keeps half, give or take the rounding.
+  claim every part: Part {
+    if (old self).has_written_off(neighbor) {
+      @held.steps(part) == old @held.steps(part)
+    } else {
+      -1 <= 2 * @held.steps(part) - old @held.steps(part) <= 1
+    }
+  }
+
   @hand_over(neighbor, @held.divided(2))
 }
 
 // Splits what this peer holds equally among itself and these neighbors, and returns a message for
 // each, in order. Calling share_with for each would leave almost nothing for the last of many.
 pub fn Peer.share_among(edit self, neighbors: [Text]) -> List<Message> {
+  claim @reading == old @reading
+
   share = @held.divided(neighbors.size + 1)
   var messages = List<Message>()
   for neighbor in neighbors { messages.push(@hand_over(neighbor, share)) }
@@ -126,6 +140,25 @@ fn Peer.hand_over(edit self, neighbor: Str, share: Mass) -> Message {
 
 // Folds in a message, along with any earlier ones from its sender that haven't arrived.
 pub fn Peer.receive(edit self, message: Message) -> Receipt fails Misaddressed {
+  claim fails == (message.to != @name or (message.to_run is some(run) and run > @run))
+  claim if succeeds { (result == :outdated) == (old self).has_passed(message) }
+
+  // A message that's refused, repeated or outdated changes nothing.
+  claim if fails or (old self).has_passed(message) { identical(self, old self) }
+
+  // Any other sets the account with its sender to its total, whatever was lost before it.
+  claim if succeeds and result == :accepted and (message.to_run is none or message.to_run == @run) {
+    every part: Part {
+      @received_from(message.from, part) == message.total.steps(part)
+    }
+  }
+
+  claim if succeeds and result == :accepted { @links.get(message.from)?.latest == message.stamp }
+  claim identical(self, Peer { ..old self, held: @held, links: @links, streak: @streak })
+  claim every other: Text {
+    other == message.from or @links.get(other) == (old @links).get(other)
+  }
+
   if message.to != @name { fail :other_peer(message.to) }
   if message.to_run is some(run) and run > @run { fail :later_run(run) }
   edit link = @links.get_or_insert(message.from, Link.new())
@@ -148,6 +181,12 @@ pub fn Peer.receive(edit self, message: Message) -> Receipt fails Misaddressed {
 // that came from there, and hands it no more. Once all its neighbors have done so, its reading is
 // out of the average. This is undone by the next message from it that's accepted.
 pub fn Peer.write_off(edit self, neighbor: Str) {
+  claim @has_written_off(neighbor)
+  claim identical(self, Peer { ..old self, held: @held, links: @links, streak: @streak })
+  claim every other: Text {
+    other == neighbor or @links.get(other) == (old @links).get(other)
+  }
+
   edit link = @links.get_or_insert(neighbor, Link.new())
   if link.is_written_off { return }
 
@@ -187,6 +226,41 @@ pub spec fn Peer.sent_to(self, neighbor: Str, part: Part) -> Int {
 
 pub spec fn Peer.received_from(self, neighbor: Str, part: Part) -> Int {
   if @links.get(neighbor) is some(link) { link.steps_received(part) } else { 0 }
+}
+
+pub spec fn Peer.has_written_off(self, neighbor: Str) -> Bool {
+  @links.get(neighbor) is some(link) and link.is_written_off
+}
+
+// Whether this peer has accepted that message, or a later one from the same sender.
+pub spec fn Peer.has_passed(self, message: Message) -> Bool {
+  @links.get(message.from) is some(link)
+    and link.latest is some(latest)
+    and is_at_or_before(message.stamp, latest)
+}
+
+pub spec fn is_at_or_before(a: Stamp, b: Stamp) -> Bool {
+  a.run < b.run or (a.run == b.run and a.sequence <= b.sequence)
+}
+
+// Whether the message is this peer's newest, and has all that it has sent to the recipient.
+pub spec fn Peer.is_current(self, message: Message) -> Bool {
+  message.from == @name
+    and message.stamp.run == @run
+    and message.stamp.sequence == @messages_sent
+    and @links.get(message.to) is some(link)
+    and message.total == link.sent
+}
+
+// Whether this peer knows of no run of the other but its present one, and the other has seen
+// nothing in this peer's name that's later than what it has sent.
+pub spec fn Peer.is_in_step_with(self, other: Peer) -> Bool {
+  (if @links.get(other.name) is some(link) and link.latest is some(latest) {
+    latest.run == other.run
+  })
+    and (if other.links.get(@name) is some(link) and link.latest is some(latest) {
+      is_at_or_before(latest, Stamp { run: @run, sequence: @messages_sent })
+    })
 }
 
 // Whether every neighbor that isn't written off is one of these peers.

@@ -1,6 +1,6 @@
 // Laws about several peers or several calls. This file is only here for its proofs.
 
-import ./gossip { Part, Peer, have_distinct_names }
+import ./gossip { Message, Part, Peer, have_distinct_names, is_at_or_before }
 
 // What one peer has sent to another, and the other hasn't yet received.
 spec fn in_transit(from: Peer, to: Peer, part: Part) -> Int {
@@ -57,4 +57,54 @@ spec fn total_delivered(from: Peer, fleet: [Peer], part: Part) -> Int {
 
 spec fn total_received(to: Peer, fleet: [Peer], part: Part) -> Int {
   fleet.sum(from => to.received_from(from.name, part))
+}
+
+// Anything that a program can do to a peer.
+pub type Event =
+  | read(Int)
+  | share(Text)
+  | broadcast(List<Text>)
+  | receive(Message)
+  | write_off(Text)
+
+// Once a message has been received, neither it nor an earlier one from its sender has any effect,
+// whatever has happened in between.
+pub fn stale_changes_nothing(
+  take start: Peer,
+  first: Message,
+  between: [Event],
+  stale: Message,
+) -> ProofOnly<Bool> {
+  proved require stale.from == first.from, is_at_or_before(stale.stamp, first.stamp)
+
+  claim result
+
+  var peer = start
+  _ = peer.receive(first) catch _ { return proof_only(true) }
+  for event in between {
+    invariant peer.has_passed(stale)
+
+    match event {
+      :read(reading) => peer.set_reading(reading)
+      :share(neighbor) => _ = peer.share_with(neighbor)
+      :broadcast(neighbors) => _ = peer.share_among(neighbors)
+      :receive(message) => _ = peer.receive(message) catch _ { continue }
+      :write_off(neighbor) => peer.write_off(neighbor)
+    }
+  }
+
+  spec before = peer
+  _ = peer.receive(stale) catch _ { :outdated }
+  proof_only(identical(peer, before))
+}
+
+// However many of a sender's messages were lost, a new one leaves nothing in transit. That's unless
+// the sender has written the recipient off, or knows only of another run of it.
+pub fn one_message_makes_up_for_all(edit sender: Peer, edit recipient: Peer) {
+  proved require not sender.has_written_off(recipient.name), sender.is_in_step_with(recipient)
+
+  claim succeeds
+  claim every part: Part { in_transit(sender, recipient, part) == 0 }
+
+  _ = recipient.receive(sender.share_with(recipient.name))
 }
