@@ -9,6 +9,9 @@
 
 pub module
 
+// Messages come from the network, so a release has to prove each index and sum.
+must only panic explicitly
+
 import ./src/link { Link }
 import ./src/mass
 import ./src/message
@@ -197,6 +200,13 @@ pub fn Peer.write_off(edit self, neighbor: Str) {
 
 // This peer's current estimate of the average reading, in the unit of the readings.
 pub fn Peer.estimate(self) -> Estimate {
+  spec is_light = 100 * @held.steps(:weight) < @options.min_weight_percent * (1 << 64)
+  spec ratio = @held.value.divide_to_float(@held.weight)
+
+  // Only a forged message could make the ratio too large for an F64.
+  claim (result is :unreliable) == (is_light or ratio is none)
+  claim if result is :unsettled(figure) | :settled(figure) { identical(some(figure), ratio) }
+
   if not @held.weighs_at_least(@options.min_weight_percent) { return :unreliable }
   average = @held.average() else return :unreliable
 

@@ -22,7 +22,11 @@ pub fn Message.is_for_run(self, run: Int) -> Bool { @to_run is none or @to_run =
 pub Message is Bytes
 
 // The bytes to put on the network. They have no checksum or signature of their own.
-pub fn Message.encode(self) -> List<u8> { bytes.encode(self) }
+pub fn Message.encode(self) -> List<u8> {
+  claim Message.decode(result) == self
+
+  bytes.encode(self)
+}
 
 // Reads what encode wrote, or returns none if the bytes aren't a message.
 pub fn Message.decode(packet: [u8]) -> Message? { bytes.try_decode<Message>(packet) }
