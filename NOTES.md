@@ -14,3 +14,12 @@
 4. A peer that holds too little weight says that it has no reliable estimate.
 5. If readings hold still and messages keep getting through, every peer's estimate comes to the true average, and settles.
 6. A peer never calls itself settled without hearing others agree, and stops when it hears one disagree.
+
+## Other rules
+- A share is rounded toward zero, and the sender keeps the remainder.
+- A neighbor that's listed twice in `share_among` gets two shares. One that's written off gets none, and its part stays with the sender.
+- A peer may list itself as a neighbor, and then has to receive that message like any other.
+- The first share that a peer receives, and each that disagrees, sets the level that later ones have to agree with. An empty share counts neither way.
+- A new write-off makes the peer unsettled. Writing off the same neighbor again changes nothing.
+- A peer's weight can be negative for a while after a write-off or a restart. It then has no reliable estimate.
+- A peer that restarts with the same run is ignored by each neighbor until it has sent more messages than it had when that neighbor last heard from it.

@@ -1,2 +1,77 @@
 # gossip
-A Stet package that lets peers with changing readings agree on their average, with no central server.
+A Stet package that lets peers with changing readings agree on their average, with no central server, over a network that loses, repeats and reorders messages. It does no input or output: it tells you what to send, and folds in what arrives.
+
+Each peer puts in its reading as *value*, and one unit of *weight*. Peers keep handing shares of both to their neighbors, until value divided by weight is the same everywhere. A message carries the running total of all that went that way, so a later one makes up for a lost one. (This is push-sum with running sums.)
+
+## Using it
+Add it to your project with `stet add PATH/TO/THIS/FOLDER fleet/gossip`.
+
+```stet
+import fleet/gossip { Message, Peer }
+
+// In a real fleet, the packet crosses the network halfway through this function.
+fn pass(edit from: Peer, edit to: Peer) {
+  packet = from.share_with(to.name).encode()
+  message = Message.decode(packet) else return
+  _ = to.receive(message)
+}
+
+fn main() {
+  run = Clock.now().ms()  // This has to be higher each time that a peer starts.
+  var ann = Peer("ann", run, 10), bob = Peer("bob", run, 45)
+  ann.set_reading(20)
+  for _ in 0..30 {
+    pass(edit ann, edit bob)
+    pass(edit bob, edit ann)
+  }
+
+  match ann.estimate() {
+    :settled(average) => Console.print("the average is {average.to_fixed(1)}")
+    :unsettled(average) => Console.print("about {average.to_fixed(1)}, and still moving")
+    :unreliable => Console.print("no reliable estimate")
+  }
+}
+```
+That prints `the average is 32.5`. For a real fleet, start from `Server` in [demo/main.stet](demo/main.stet), which also deals with neighbors that die. `stet run demo/main.stet` runs five of them over a bad network.
+
+| Call | What it does |
+|-|-|
+| `Peer(name, run, reading, options)` | Starts a peer, which may join at any time. Its name is unique in the fleet. A reading is any Int, so pass a load of 0.73 as 730 thousandths. |
+| `set_reading(reading)` | Replaces its reading. |
+| `share_with(neighbor)` | Hands half of what it holds to one neighbor, and returns the message to send. |
+| `share_among(neighbors)` | Splits what it holds equally among itself and several, and returns a message for each. |
+| `receive(message)` | Folds a message in, and returns `:accepted` or `:outdated`. It fails with `Misaddressed` if the message is for another name, or for a higher run. |
+| `estimate()` | Returns `:settled(average)`, `:unsettled(average)` or `:unreliable`. |
+| `write_off(neighbor)` | Cancels its account with a neighbor that has gone silent, until that neighbor is heard from again. |
+| `message.encode()`, `Message.decode(packet)` | Turn a message into bytes, about 100 of them, and back. |
+
+A peer's `name`, `run`, `reading` and `held` can be read. `held` has its value and weight as exact integers, with 2^64 steps to a unit. The options can be left out:
+
+| In `Options` | Default | Meaning |
+|-|-|-|
+| `tolerance` | 0.01 | How far apart two figures may be and still agree, in the readings' unit. If readings never hold still, set it above their jitter. |
+| `settle_after` | 10 | How many shares in a row have to agree before the estimate is settled. |
+| `min_weight_percent` | 1 | With less than this much of the weight that it started with, a peer is `:unreliable`. |
+
+## Running a fleet
+- **Keep sharing with the same few neighbors,** on a timer. Only the next message on a link makes up for a lost one. Every peer has to be reachable from every other, and neighbors chosen at random make a large fleet settle much sooner. In one trial, 20,000 peers with 8 each, losing 30% of their messages, settled within 40 rounds, apart from 0.2% that were short of weight.
+- **Write off a neighbor that stays silent,** or it will soak up the fleet's weight until nobody has an estimate. Its reading leaves the average once all its neighbors have done so, and until then estimates can be well off. Keep sending to it, so that the link heals if it's alive. A peer keeps a small record of every name that it has dealt with.
+- **After a restart, use the same name and a higher `run`.** Nothing needs saving. Noticing a death or a restart takes messages in both directions on a link.
+- **Settled is a local sign.** A peer can't know of a change that hasn't reached it, and in a long, thin fleet it can settle many tolerances from the true average. An unsettled estimate can overshoot the range of the readings just after a change. A peer that has heard from nobody never settles.
+- **Peers are trusted.** A forged or damaged message can make the average anything, so use a transport that checks who sent a packet and that it's intact.
+
+## What's proved
+- In any fleet, the value and weight that peers hold, plus what's in transit, add up exactly to their current readings and one unit of weight each. What's in transit on a link is its sender's total less its recipient's. This needs distinct names, and that anyone outside the fleet has been written off.
+- Once a message has been received, neither it nor an earlier one from its sender changes anything, whatever else that peer does in the same run. A refused message changes nothing either. Any other that's later than the last one on record from its sender is accepted.
+- However many messages were lost, one new one leaves nothing in transit on its link. This needs that the sender hasn't written the recipient off, that it isn't still addressing another run of the recipient, and that the recipient has no later message on record in the sender's name, as it may after a restart that didn't raise `run`.
+- `share_with` keeps half, to within a step, or everything if the neighbor is written off.
+- A peer with too little weight is `:unreliable`. Any other gives its value divided by its weight, unless that's too large for an F64.
+- A message reads back from its bytes as it was written.
+
+The laws about several peers or calls are in [proved.stet](proved.stet).
+
+## What's only tested
+- That estimates converge on the true average: on rings, stars and meshes that lose a third of their messages, and after changed readings, restarts and write-offs.
+- When an estimate is called settled.
+- That `share_among` splits equally, and returns the right messages.
+- That a packet that's cut short, or has bytes added, is refused.
