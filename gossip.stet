@@ -293,24 +293,6 @@ pub proof fn Peer.gains_add_up(self, fleet: [Peer], part: Part) {
   claim @gained(part)
     == fleet.sum(other => @received_from(other.name, part) - @sent_to(other.name, part))
 
-  prove every entry in @links.entry_list() {
-    entry.value.steps_gained(part) == fleet.sum(other => if other.name == entry.key {
-      entry.value.steps_gained(part)
-    } else {
-      0
-    })
-  } by {
-    one_has_name(fleet, entry.key, entry.value.steps_gained(part))
-  }
-
-  prove every other in fleet {
-    @received_from(other.name, part) - @sent_to(other.name, part)
-      == @links.entry_list()
-        .sum(entry => if other.name == entry.key { entry.value.steps_gained(part) } else { 0 })
-  } by {
-    one_has_key(@links, other.name, part)
-  }
-
   sum_by_rows_or_columns(
     @links.entry_list(),
     fleet,
@@ -318,17 +300,4 @@ pub proof fn Peer.gains_add_up(self, fleet: [Peer], part: Part) {
     entry => entry.value.steps_gained(part),
     other => @received_from(other.name, part) - @sent_to(other.name, part),
   )
-}
-
-proof fn one_has_name(fleet: [Peer], name: Str, amount: Int) {
-  require have_distinct_names(fleet)
-
-  claim fleet.sum(peer => if peer.name == name { amount } else { 0 })
-    == if any peer in fleet { peer.name == name } { amount } else { 0 }
-}
-
-proof fn one_has_key(links: Map<Text, Link>, name: Str, part: Part) {
-  claim links.entry_list()
-      .sum(entry => if name == entry.key { entry.value.steps_gained(part) } else { 0 })
-    == if links.get(name) is some(link) { link.steps_gained(part) } else { 0 }
 }
