@@ -18,7 +18,7 @@
 ## Other rules
 - A share is rounded toward zero, and the sender keeps the remainder.
 - A neighbor that's listed twice in `share_among` gets two shares. One that's written off gets none, and its part stays with the sender.
-- A peer may list itself as a neighbor, and then has to receive that message like any other.
+- A peer may list itself as a neighbor, and then has to receive that message like any other. Its own shares count neither for settling nor against it, so a fleet of one never settles.
 - The first share that a peer receives, and each that disagrees, sets the level that later ones have to agree with. An empty share counts neither way.
 - A new write-off makes the peer unsettled. Writing off the same neighbor again changes nothing.
 - A peer's weight can be negative for a while after a write-off or a restart. It then has no reliable estimate.

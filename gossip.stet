@@ -172,8 +172,8 @@ pub fn Peer.receive(edit self, message: Message) -> Receipt fails Misaddressed {
   share = link.balance().minus(before)
   @held = @held.plus(share)
 
-  // An empty share says nothing about its sender's estimate, for or against.
-  if not share.is_zero() {
+  // Neither an empty share nor one of this peer's own says what anyone else estimates.
+  if not share.is_zero() and message.from != @name {
     @streak.observe(share.average(), @held.average(), @options.tolerance)
   }
 

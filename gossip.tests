@@ -128,6 +128,23 @@ test "repeats of one message don't settle a peer" {
   expect bob.estimate() == :unsettled(5.0)
 }
 
+test "a peer's own shares don't settle it" {
+  var ann = Peer("ann", 1, 10)
+  for _ in 0..50 {
+    expect ann.receive(ann.share_with("ann")) == :accepted
+    expect ann.estimate() == :unsettled(10.0)
+  }
+}
+
+test "a peer's own share doesn't unsettle it, though it dates from an earlier estimate" {
+  var ann = Peer("ann", 1, 10), bob = Peer("bob", 1, 40)
+  for _ in 0..20 { _ = ann.share_with("bob") }
+  sliver = ann.share_with("ann")
+  exchange(edit ann, edit bob, 30)
+  expect ann.receive(sliver) == :accepted
+  expect ann.estimate() is :settled(_)
+}
+
 test "a share that disagrees unsettles a peer, even if it's too small to move the estimate" {
   var ann = Peer("ann", 1, 5), bob = Peer("bob", 1, 5), cal = Peer("cal", 1, 6)
   exchange(edit ann, edit bob, 30)
