@@ -19,7 +19,8 @@
 - A share is rounded toward zero, and the sender keeps the remainder.
 - A neighbor that's listed twice in `share_among` gets two shares. One that's written off gets none, and its part stays with the sender.
 - A peer may list itself as a neighbor, and then has to receive that message like any other. Its own shares count neither for settling nor against it, so a fleet of one never settles.
-- The first share that a peer receives, and each that disagrees, sets the level that later ones have to agree with. An empty share counts neither way.
+- The first share that a peer receives, and each that disagrees, sets the level that later ones have to agree with. An empty share counts neither way, and one that has no positive weight disagrees.
+- For settling, a share is all that one message newly hands over, so it includes those of the lost messages before it. It leaves out what the peer takes back or gives up when it hears of a restart or ends a write-off.
 - A new write-off makes the peer unsettled. Writing off the same neighbor again changes nothing.
 - A peer's weight can be negative for a while after a write-off or a restart. It then has no reliable estimate.
 - A peer that restarts with the same run is ignored by each neighbor until it has sent more messages than it had when that neighbor last heard from it.

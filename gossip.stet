@@ -167,10 +167,10 @@ pub fn Peer.receive(edit self, message: Message) -> Receipt fails Misaddressed {
   edit link = @links.get_or_insert(message.from, Link.new())
   if not link.is_news(message.stamp) { return :outdated }
 
+  share = link.share_in(message, @run)
   before = link.balance()
   link.accept(message, @run)
-  share = link.balance().minus(before)
-  @held = @held.plus(share)
+  @held = @held.plus(link.balance().minus(before))
 
   // Neither an empty share nor one of this peer's own says what anyone else estimates.
   if not share.is_zero() and message.from != @name {

@@ -262,6 +262,42 @@ test "a peer that restarts is counted once, with its new reading" {
   expect is_settled_at(ann, 15.0) and is_settled_at(bob, 15.0)
 }
 
+test "what a peer takes back from a neighbor that keeps restarting doesn't count as agreement" {
+  var ann = Peer("ann", 1, 10)
+  for run in 1..50 {
+    var bob = Peer("bob", run, 100)
+    expect ann.receive(bob.share_with("ann")) == :accepted
+    expect ann.estimate() == :unsettled(40.0)
+    _ = ann.share_with("bob")
+  }
+}
+
+test "a share that disagrees unsettles a peer, even beside all that a restart gives back" {
+  var ann = Peer("ann", 1, 5), bob = Peer("bob", 1, 5), cal = Peer("cal", 1, 5)
+  exchange(edit ann, edit bob, 1)
+  _ = ann.share_with("bob")
+  exchange(edit ann, edit cal, 30)
+  expect is_settled_at(ann, 5.0)
+
+  bob = Peer("bob", 2, 6)
+  for _ in 0..20 { _ = bob.share_with("elsewhere") }
+  expect ann.receive(bob.share_with("ann")) == :accepted
+  expect ann.estimate() is :unsettled(_)
+}
+
+test "a share that disagrees unsettles a peer, even beside the account that it reopens" {
+  var ann = Peer("ann", 1, 5), bob = Peer("bob", 1, 5), cal = Peer("cal", 1, 5)
+  for _ in 0..20 { expect ann.receive(bob.share_with("ann")) == :accepted }
+  ann.write_off("bob")
+  exchange(edit ann, edit cal, 30)
+  expect is_settled_at(ann, 5.0)
+
+  bob.set_reading(6)
+  for _ in 0..20 { _ = bob.share_with("elsewhere") }
+  expect ann.receive(bob.share_with("ann")) == :accepted
+  expect ann.estimate() is :unsettled(_)
+}
+
 test "a message from an earlier run is outdated, however high its sequence" {
   var ann = Peer("ann", 1, 10), bob = Peer("bob", 1, 40)
   exchange(edit ann, edit bob, 5)

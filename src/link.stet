@@ -21,11 +21,23 @@ pub fn Link.is_news(self, stamp: Stamp) -> Bool {
   stamp.run > latest.run or (stamp.run == latest.run and stamp.sequence > latest.sequence)
 }
 
+// Whether a message that's news shows that the neighbor has restarted.
+fn Link.shows_restart(self, message: Message) -> Bool {
+  @latest is some(latest) and latest.run != message.stamp.run
+}
+
+// What a message that's news hands over, and no earlier one did, to a peer that's in this run. The
+// balance changes by more than this if the message also cancels an account or ends a write-off.
+pub fn Link.share_in(self, message: Message, run: Int) -> Mass {
+  if not message.is_for_run(run) { return Mass.zero() }
+  if @shows_restart(message) { message.total } else { message.total.minus(@received) }
+}
+
 // Brings the account up to date with a message that's news, for a peer that's in this run.
 pub fn Link.accept(edit self, message: Message, run: Int) {
   // A neighbor that has restarted has lost what it was sent, so the account starts again. Otherwise
   // its new run would be handed the whole history of the link in one share.
-  if @latest is some(latest) and latest.run != message.stamp.run { @sent = Mass.zero() }
+  if @shows_restart(message) { @sent = Mass.zero() }
 
   // In the same way, the sender will take back a total that was meant for this peer's earlier run.
   @received = if message.is_for_run(run) { message.total } else { Mass.zero() }
