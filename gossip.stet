@@ -54,6 +54,12 @@ pub type Peer {
   // A peer holds exactly what it contributed, plus what it has received, less what it has sent.
   claim @held.steps(:value) == @contributed(:value) + @gained(:value)
   claim @held.steps(:weight) == @contributed(:weight) + @gained(:weight)
+  // Its name, its run and its options never change.
+  claim every method {
+    @name == old @name and @run == old @run and identical(@options, old @options)
+  }
+  // Only what arrives can bring it closer to settling.
+  claim every method except [receive, write_off] { identical(@streak, old @streak) }
 
 // What became of a message. One that's repeated, or was overtaken by a later one, is outdated.
 pub type Receipt = accepted | outdated
@@ -77,6 +83,7 @@ Misaddressed is Shown {
 pub fn Peer.new(name: Str, run: Int, reading: Int, options: Options = Options {}) -> Peer {
   claim result.name == name and result.run == run and result.reading == reading
   claim identical(result.options, options) and result.links.is_empty()
+  claim result.agreements() == 0 and result.level() is none
 
   Peer {
     name,
@@ -162,6 +169,18 @@ pub fn Peer.receive(edit self, message: Message) -> Receipt fails Misaddressed {
     other == message.from or @links.get(other) == (old @links).get(other)
   }
 
+  // A share from another peer counts toward settling if it agrees with the level, and leaves this
+  // peer's own average agreeing too. Otherwise the count starts again, at that average.
+  claim if succeeds and (old self).opinion_in(message) is some(share) {
+    if (old self).agrees(share) and (old self).agrees(@held) {
+      @agreements() == (old self).agreements() + 1 and identical(@level(), (old self).level())
+    } else {
+      @agreements() == 0 and identical(@level(), average_of(@held))
+    }
+  }
+
+  claim if (old self).opinion_in(message) is none { identical(@streak, old @streak) }
+
   if message.to != @name { fail :other_peer(message.to) }
   if message.to_run is some(run) and run > @run { fail :later_run(run) }
   edit link = @links.get_or_insert(message.from, Link.new())
@@ -190,6 +209,13 @@ pub fn Peer.write_off(edit self, neighbor: Str) {
     other == neighbor or @links.get(other) == (old @links).get(other)
   }
 
+  // A new write-off unsettles the peer, and a repeated one changes nothing.
+  claim if (old self).has_written_off(neighbor) {
+    identical(self, old self)
+  } else {
+    @agreements() == 0 and @level() is none
+  }
+
   edit link = @links.get_or_insert(neighbor, Link.new())
   if link.is_written_off { return }
 
@@ -206,6 +232,8 @@ pub fn Peer.estimate(self) -> Estimate {
   // Only a forged message could make the ratio too large for an F64.
   claim (result is :unreliable) == (is_light or ratio is none)
   claim if result is :unsettled(figure) | :settled(figure) { identical(some(figure), ratio) }
+  claim (result is :settled(_))
+    == (not is_light and @agreements() >= @options.settle_after and @agrees(@held))
 
   if not @held.weighs_at_least(@options.min_weight_percent) { return :unreliable }
   average = @held.average() else return :unreliable
@@ -240,6 +268,31 @@ pub spec fn Peer.received_from(self, neighbor: Str, part: Part) -> Int {
 
 pub spec fn Peer.has_written_off(self, neighbor: Str) -> Bool {
   @links.get(neighbor) is some(link) and link.is_written_off
+}
+
+// The figure that shares have to agree with, and how many in a row have.
+pub spec fn Peer.level(self) -> F64? { @streak.level }
+
+pub spec fn Peer.agreements(self) -> Int { @streak.length }
+
+// Whether an amount has an average, and that's within the tolerance of this peer's level.
+pub spec fn Peer.agrees(self, mass: Mass) -> Bool { is_within(mass, @level(), @options.tolerance) }
+
+pub spec fn is_within(mass: Mass, level: F64?, tolerance: F64) -> Bool {
+  average_of(mass) is some(average)
+    and level is some(figure)
+    and (average - figure).abs() <= tolerance
+}
+
+pub spec fn average_of(mass: Mass) -> F64? {
+  if mass.steps(:weight) > 0 { mass.value.divide_to_float(mass.weight) } else { none }
+}
+
+// The share by which a message tells this peer what another one estimates, if it does.
+pub spec fn Peer.opinion_in(self, message: Message) -> Mass? {
+  if message.from == @name or @has_passed(message) { return none }
+  share = (@links.get(message.from) else Link.new()).share_in(message, @run)
+  if share.steps(:value) == 0 and share.steps(:weight) == 0 { none } else { share }
 }
 
 // Whether this peer has accepted that message, or a later one from the same sender.

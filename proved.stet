@@ -1,6 +1,8 @@
 // Laws about several peers or several calls. This file is only here for its proofs.
 
-import ./gossip { Message, Part, Peer, have_distinct_names, is_at_or_before }
+import ./gossip {
+  Mass, Message, Options, Part, Peer, have_distinct_names, is_at_or_before, is_within,
+}
 
 // What one peer has sent to another, and the other hasn't yet received.
 spec fn in_transit(from: Peer, to: Peer, part: Part) -> Int {
@@ -96,6 +98,61 @@ pub fn stale_changes_nothing(
   spec before = peer
   _ = peer.receive(stale) catch _ { :outdated }
   proof_only(identical(peer, before))
+}
+
+// Whatever has happened to a peer, it's only settled if it has heard more than `settle_after`
+// shares from others since its last write-off, and the latest `settle_after` of those are all
+// within the tolerance of one level, as its own average is.
+pub fn settles_only_on_agreement(
+  name: Str,
+  run: Int,
+  first_reading: Int,
+  options: Options,
+  events: [Event],
+) -> ProofOnly<Bool> {
+  claim result
+
+  var peer = Peer(name, run, first_reading, options)
+  spec var heard: [Mass] = []
+  for event in events {
+    invariant if peer.level() is none {
+      peer.agreements() == 0
+    } else {
+      peer.agreements() < heard.size
+    }
+
+    invariant latest_agree(heard, peer.agreements(), peer.level(), options.tolerance)
+
+    match event {
+      :read(reading) => peer.set_reading(reading)
+      :share(neighbor) => _ = peer.share_with(neighbor)
+      :broadcast(neighbors) => _ = peer.share_among(neighbors)
+      :receive(message) => {
+        spec opinion = peer.opinion_in(message)
+        _ = peer.receive(message) catch _ { continue }
+        spec heard = if opinion is some(share) { heard + [share] } else { heard }
+      }
+      :write_off(neighbor) => {
+        spec heard = if peer.has_written_off(neighbor) { heard } else { [] }
+        peer.write_off(neighbor)
+      }
+    }
+  }
+
+  estimate = peer.estimate()
+  proof_only(
+    if estimate is :settled(_) {
+      heard.size > options.settle_after
+        and latest_agree(heard, options.settle_after, peer.level(), options.tolerance)
+        and is_within(peer.held, peer.level(), options.tolerance)
+    }
+  )
+}
+
+spec fn latest_agree(shares: [Mass], count: Int, level: F64?, tolerance: F64) -> Bool {
+  every at, share in shares {
+    if at >= shares.size - count { is_within(share, level, tolerance) }
+  }
 }
 
 // However many of a sender's messages were lost, a new one leaves nothing in transit. That's unless

@@ -29,6 +29,20 @@ fn Link.shows_restart(self, message: Message) -> Bool {
 // What a message that's news hands over, and no earlier one did, to a peer that's in this run. The
 // balance changes by more than this if the message also cancels an account or ends a write-off.
 pub fn Link.share_in(self, message: Message, run: Int) -> Mass {
+  spec is_for_this_run = message.to_run is none or message.to_run == run
+  spec is_from_same_run = @latest is none or @latest?.run == message.stamp.run
+
+  claim every part: Part {
+    result.steps(part)
+      == if not is_for_this_run {
+        0
+      } else if is_from_same_run {
+        message.total.steps(part) - @received.steps(part)
+      } else {
+        message.total.steps(part)
+      }
+  }
+
   if not message.is_for_run(run) { return Mass.zero() }
   if @shows_restart(message) { message.total } else { message.total.minus(@received) }
 }

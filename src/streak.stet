@@ -2,7 +2,7 @@
 
 // `length` shares in a row have been close to `level`, and each left the estimate close to it too.
 // Comparing with a fixed level, and not with the previous estimate, is what catches a slow drift.
-pub type Streak { level: F64?, pub readonly length: Size }
+pub type Streak { pub readonly level: F64?, pub readonly length: Size }
 
 pub fn Streak.new() -> Streak { Streak { level: none, length: 0 } }
 
