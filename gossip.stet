@@ -109,6 +109,17 @@ pub fn Peer.set_reading(edit self, reading: Int) {
 pub fn Peer.share_with(edit self, neighbor: Str) -> Message {
   claim @is_current(result) and result.to == neighbor
   claim @reading == old @reading
+  claim @has_only_sent_since(old self)
+
+  // What leaves the peer goes to that neighbor, and to no other.
+  claim every part: Part {
+    @sent_to(neighbor, part) - (old self).sent_to(neighbor, part)
+      == old @held.steps(part) - @held.steps(part)
+  }
+
+  claim every other: Text {
+    other == neighbor or @links.get(other) == (old @links).get(other)
+  }
 
   // The peer keeps half, give or take the rounding.
   claim every part: Part {
@@ -126,14 +137,56 @@ pub fn Peer.share_with(edit self, neighbor: Str) -> Message {
 // each, in order. Calling share_with for each would leave almost nothing for the last of many.
 pub fn Peer.share_among(edit self, neighbors: [Text]) -> List<Message> {
   claim @reading == old @reading
+  claim @has_only_sent_since(old self)
+
+  // Each neighbor gets a new message, and the last that it gets has all that it has been sent.
+  claim result.size == neighbors.size and @messages_sent == old @messages_sent + neighbors.size
+  claim every at, message in result {
+    message.to == neighbors[at] and @is_addressed(message, old @messages_sent + at + 1)
+  }
+
+  claim every at, message in result {
+    neighbors[at + 1..].has(message.to) or @has_whole_total(message)
+  }
+
+  // Each place in the list gets an equal part, unless it's written off, and the peer keeps the
+  // rest.
+  claim @has_handed_out(old self, neighbors, neighbors.size + 1)
 
   share = @held.divided(neighbors.size + 1)
   var messages = List<Message>()
-  for neighbor in neighbors { messages.push(@hand_over(neighbor, share)) }
+  for done, neighbor in neighbors {
+    invariant @has_only_sent_since(old self)
+    invariant messages.size == done and @messages_sent == old @messages_sent + done
+    invariant every at, message in messages {
+      message.to == neighbors[at] and @is_addressed(message, old @messages_sent + at + 1)
+    }
+
+    invariant every at, message in messages {
+      neighbors[at + 1..done].has(message.to) or @has_whole_total(message)
+    }
+
+    invariant @has_handed_out(old self, neighbors[..done], neighbors.size + 1)
+
+    messages.push(@hand_over(neighbor, share))
+  }
+
   messages
 }
 
 fn Peer.hand_over(edit self, neighbor: Str, share: Mass) -> Message {
+  claim @is_current(result) and result.to == neighbor
+  claim @messages_sent == old @messages_sent + 1 and @has_only_sent_since(old self)
+  claim every part: Part {
+    handed = if (old self).has_written_off(neighbor) { 0 } else { share.steps(part) }
+    @held.steps(part) == old @held.steps(part) - handed
+      and @sent_to(neighbor, part) == (old self).sent_to(neighbor, part) + handed
+  }
+
+  claim every other: Text {
+    other == neighbor or @links.get(other) == (old @links).get(other)
+  }
+
   edit link = @links.get_or_insert(neighbor, Link.new())
 
   // One that's written off gets no share, but still gets a message, so that if it has written this
@@ -308,11 +361,55 @@ pub spec fn is_at_or_before(a: Stamp, b: Stamp) -> Bool {
 
 // Whether the message is this peer's newest, and has all that it has sent to the recipient.
 pub spec fn Peer.is_current(self, message: Message) -> Bool {
+  @is_addressed(message, @messages_sent) and @has_whole_total(message)
+}
+
+// Whether the message has this peer's name and run and this sequence, and is for the last run of
+// its recipient that this peer has heard from.
+pub spec fn Peer.is_addressed(self, message: Message, sequence: Int) -> Bool {
   message.from == @name
     and message.stamp.run == @run
-    and message.stamp.sequence == @messages_sent
-    and @links.get(message.to) is some(link)
-    and message.total == link.sent
+    and message.stamp.sequence == sequence
+    and message.to_run == @latest_from(message.to)?.run
+}
+
+pub spec fn Peer.has_whole_total(self, message: Message) -> Bool {
+  @links.get(message.to) is some(link) and message.total == link.sent
+}
+
+// The stamp of the newest message that this peer has accepted from a neighbor.
+pub spec fn Peer.latest_from(self, neighbor: Str) -> Stamp? {
+  if @links.get(neighbor) is some(link) { link.latest } else { none }
+}
+
+// Whether this peer has the record of what came from each neighbor that it had before, and the same
+// write-offs.
+pub spec fn Peer.has_only_sent_since(self, before: Peer) -> Bool {
+  @messages_sent >= before.messages_sent and every neighbor: Text {
+    @latest_from(neighbor) == before.latest_from(neighbor)
+      and @has_written_off(neighbor) == before.has_written_off(neighbor)
+      and every part: Part {
+        @received_from(neighbor, part) == before.received_from(neighbor, part)
+      }
+  }
+}
+
+// Whether this peer has sent each of these recipients a portion of what it held before, and has
+// sent and lost nothing else.
+pub spec fn Peer.has_handed_out(self, before: Peer, recipients: [Text], ways: Int) -> Bool {
+  every part: Part {
+    before.held.steps(part) - @held.steps(part)
+        == recipients.sum(to => before.portion(to, ways, part))
+      and every to: Text {
+        @sent_to(to, part) - before.sent_to(to, part)
+          == recipients.count_of(to) * before.portion(to, ways, part)
+      }
+  }
+}
+
+// What a neighbor gets when this peer splits what it holds so many ways, rounded toward zero.
+pub spec fn Peer.portion(self, neighbor: Str, ways: Int, part: Part) -> Int {
+  if ways < 1 or @has_written_off(neighbor) { 0 } else { @held.steps(part) / ways }
 }
 
 // Whether this peer knows of no run of the other but its present one, and the other has seen

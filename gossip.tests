@@ -50,6 +50,23 @@ test "a later message makes up for a lost one" {
   expect bob.held == quarters(190, 7)
 }
 
+test "a later message from share_among makes up for lost ones, whichever call made them" {
+  var ann = Peer("ann", 1, 16), bob = Peer("bob", 1, 40)
+  _ = ann.share_with("bob")
+  _ = ann.share_among(["bob"])
+  expect bob.receive(ann.share_among(["cal", "bob", "dee"])[1]) == :accepted
+  expect bob.held.minus(quarters(160, 4)) == quarters(16 * 13, 13).divided(4)
+}
+
+test "a neighbor that's written off gets a message from share_among, but its part stays behind" {
+  var ann = Peer("ann", 1, 10)
+  ann.write_off("cal")
+  messages = ann.share_among(["bob", "cal", "dee"])
+  expect messages.map(message => message.total)
+    == [quarters(10, 1), quarters(0, 0), quarters(10, 1)]
+  expect ann.held == quarters(20, 2)
+}
+
 test "a repeated or overtaken message changes nothing" {
   var ann = Peer("ann", 1, 10), bob = Peer("bob", 1, 40)
   first = ann.share_with("bob")

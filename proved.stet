@@ -165,3 +165,22 @@ pub fn one_message_makes_up_for_all(edit sender: Peer, edit recipient: Peer) {
 
   _ = recipient.receive(sender.share_with(recipient.name))
 }
+
+// The same goes for the last message that share_among has for a neighbor, even if all the others
+// from that call are lost too.
+pub fn one_of_several_makes_up_for_all(
+  edit sender: Peer,
+  edit recipient: Peer,
+  neighbors: [Text],
+  at: Size,
+) {
+  proved require not sender.has_written_off(recipient.name), sender.is_in_step_with(recipient)
+  proved require at < neighbors.size and neighbors[at] == recipient.name
+  proved require not neighbors[at + 1..].has(recipient.name)
+
+  claim succeeds
+  claim every part: Part { in_transit(sender, recipient, part) == 0 }
+
+  messages = sender.share_among(neighbors)
+  _ = recipient.receive(messages.get(at) else panic("each neighbor has a message"))
+}

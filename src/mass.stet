@@ -44,6 +44,8 @@ pub fn Mass.minus(self, other: Mass) -> Mass {
 pub fn Mass.divided(self, parts: Int) -> Mass {
   require parts >= 1
 
+  claim every part: Part { result.steps(part) == @steps(part) / parts }
+
   Mass { value: quotient(@value, parts), weight: quotient(@weight, parts) }
 }
 
@@ -61,6 +63,8 @@ pub fn Mass.average(self) -> F64? {
 
 fn quotient(amount: Integer, parts: Int) -> Integer {
   require parts >= 1
+
+  claim result.value() == amount.value() / parts
 
   division = amount.div_rem_truncated(Integer.from_int(parts)) else panic("parts is at least 1")
   division.quotient
