@@ -216,6 +216,20 @@ pub fn Peer.receive(edit self, message: Message) -> Receipt fails Misaddressed {
     }
   }
 
+  // But a total that was meant for an earlier run of this peer is worth nothing to this one.
+  claim if succeeds and result == :accepted and message.to_run is some(run) and run < @run {
+    every part: Part { @received_from(message.from, part) == 0 }
+  }
+
+  // It ends a write-off. What was sent to its sender is taken back just if that has restarted.
+  claim if succeeds and result == :accepted {
+    before = (old @links).get(message.from) else Link.new()
+    has_restarted = before.latest is some(latest) and latest.run < message.stamp.run
+    not @has_written_off(message.from) and every part: Part {
+      @sent_to(message.from, part) == if has_restarted { 0 } else { before.sent.steps(part) }
+    }
+  }
+
   claim if succeeds and result == :accepted { @links.get(message.from)?.latest == message.stamp }
   claim identical(self, Peer { ..old self, held: @held, links: @links, streak: @streak })
   claim every other: Text {
@@ -261,6 +275,10 @@ pub fn Peer.write_off(edit self, neighbor: Str) {
   claim every other: Text {
     other == neighbor or @links.get(other) == (old @links).get(other)
   }
+
+  // The account is kept, in case the neighbor turns out to be alive.
+  claim @links.get(neighbor)
+    == Link { ..((old @links).get(neighbor) else Link.new()), is_written_off: true }
 
   // A new write-off unsettles the peer, and a repeated one changes nothing.
   claim if (old self).has_written_off(neighbor) {
@@ -415,13 +433,19 @@ pub spec fn Peer.portion(self, neighbor: Str, ways: Int, part: Part) -> Int {
 // Whether this peer knows of no run of the other but its present one, and the other has seen
 // nothing in this peer's name that's later than what it has sent.
 pub spec fn Peer.is_in_step_with(self, other: Peer) -> Bool {
-  (if @links.get(other.name) is some(link) and link.latest is some(latest) {
-    latest.run == other.run
-  })
-    and (if other.links.get(@name) is some(link) and link.latest is some(latest) {
-      is_at_or_before(latest, Stamp { run: @run, sequence: @messages_sent })
-    })
+  @knows_no_other_run_of(other) and other.is_not_ahead_of(self)
 }
+
+pub spec fn Peer.knows_no_other_run_of(self, other: Peer) -> Bool {
+  if @latest_from(other.name) is some(latest) { latest.run == other.run }
+}
+
+pub spec fn Peer.is_not_ahead_of(self, other: Peer) -> Bool {
+  if @latest_from(other.name) is some(latest) { is_at_or_before(latest, other.stamp()) }
+}
+
+// The stamp of this peer's newest message.
+pub spec fn Peer.stamp(self) -> Stamp { Stamp { run: @run, sequence: @messages_sent } }
 
 // Whether every neighbor that isn't written off is one of these peers.
 pub spec fn Peer.deals_only_with(self, fleet: [Peer]) -> Bool {

@@ -163,7 +163,22 @@ pub fn one_message_makes_up_for_all(edit sender: Peer, edit recipient: Peer) {
   claim succeeds
   claim every part: Part { in_transit(sender, recipient, part) == 0 }
 
+  // The recipient really gains what was in transit, along with what has just left the sender.
+  claim if has_open_account(old recipient, old sender) {
+    every part: Part {
+      recipient.held.steps(part) - old recipient.held.steps(part)
+        == in_transit(old sender, old recipient, part)
+          + old sender.held.steps(part)
+          - sender.held.steps(part)
+    }
+  }
+
   _ = recipient.receive(sender.share_with(recipient.name))
+}
+
+// Whether the peer has neither written the other off, nor has a restart of it yet to hear of.
+spec fn has_open_account(peer: Peer, other: Peer) -> Bool {
+  not peer.has_written_off(other.name) and peer.knows_no_other_run_of(other)
 }
 
 // The same goes for the last message that share_among has for a neighbor, even if all the others
@@ -180,6 +195,17 @@ pub fn one_of_several_makes_up_for_all(
 
   claim succeeds
   claim every part: Part { in_transit(sender, recipient, part) == 0 }
+  claim if has_open_account(old recipient, old sender) {
+    every part: Part {
+      recipient.held.steps(part) - old recipient.held.steps(part)
+        == in_transit(old sender, old recipient, part)
+          + neighbors.count_of(recipient.name) * (old sender).portion(
+            recipient.name,
+            neighbors.size + 1,
+            part,
+          )
+    }
+  }
 
   messages = sender.share_among(neighbors)
   _ = recipient.receive(messages.get(at) else panic("each neighbor has a message"))
