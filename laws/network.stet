@@ -1,0 +1,81 @@
+// A fleet of any size on a network that may do anything but forge a message. Its claims hold after
+// any history, since each thing that can happen is a method, and has to keep them.
+
+import ../gossip { Message, Options, Peer, have_distinct_names, is_at_or_before }
+
+// `sent` has every message that was ever sent. Any of them may arrive, at any time and any number
+// of times, or never. A peer that has died is just one that does nothing.
+pub type Network { pub readonly peers: List<Peer>, pub readonly sent: List<Message> }
+  claim have_distinct_names(@peers)
+  // No record and no message is of something that a peer has yet to do. Otherwise that peer's next
+  // message could be taken for an old one, or it could refuse one that's meant for it.
+  claim every peer in @peers {
+    every other in @peers { peer.is_not_ahead_of(other) }
+  }
+  claim every message in @sent {
+    every peer in @peers { is_from_past(message, peer) }
+  }
+
+spec fn is_from_past(message: Message, peer: Peer) -> Bool {
+  (message.from != peer.name or is_at_or_before(message.stamp, peer.stamp()))
+    and (message.to != peer.name or if message.to_run is some(run) { run <= peer.run })
+}
+
+// How a peer starts. One that joins late is just one that does nothing until then.
+pub data Start { name: Text, run: Int, reading: Int, options: Options }
+
+pub fn Network.new(starts: [Start]) -> Network {
+  proved require every i in 0..starts.size {
+    every j in 0..i { starts[i].name != starts[j].name }
+  }
+
+  peers = starts.map(start => Peer(start.name, start.run, start.reading, start.options))
+  Network { peers, sent: [] }
+}
+
+pub fn Network.set_reading(edit self, who: Size, reading: Int) {
+  require who < @peers.size
+
+  @peers[who].set_reading(reading)
+}
+
+pub fn Network.share_with(edit self, who: Size, neighbor: Str) {
+  require who < @peers.size
+
+  @sent.push(@peers[who].share_with(neighbor))
+}
+
+pub fn Network.share_among(edit self, who: Size, neighbors: [Text]) {
+  require who < @peers.size
+
+  @sent.append(@peers[who].share_among(neighbors))
+}
+
+// Hands a peer any message that was ever sent, even one that's for another.
+pub fn Network.deliver(edit self, at: Size, who: Size) {
+  require at < @sent.size, who < @peers.size
+
+  // None is refused by the peer that it's for.
+  claim fails == ((old @sent)[at].to != (old @peers)[who].name)
+
+  _ = @peers[who].receive(@sent[at])
+}
+
+pub fn Network.write_off(edit self, who: Size, neighbor: Str) {
+  require who < @peers.size
+
+  @peers[who].write_off(neighbor)
+}
+
+pub fn Network.restart(edit self, who: Size, run: Int, reading: Int, options: Options) {
+  require who < @peers.size, run > @peers[who].run
+
+  @peers[who] = Peer(@peers[who].name, run, reading, options)
+}
+
+// A peer leaves for good, though its messages may still arrive.
+pub fn Network.remove(edit self, who: Size) {
+  require who < @peers.size
+
+  _ = @peers.remove(who)
+}
