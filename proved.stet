@@ -5,7 +5,7 @@ import ./gossip {
 }
 
 // What one peer has sent to another, and the other hasn't yet received.
-spec fn in_transit(from: Peer, to: Peer, part: Part) -> Int {
+pub spec fn in_transit(from: Peer, to: Peer, part: Part) -> Int {
   from.sent_to(to.name, part) - to.received_from(from.name, part)
 }
 
