@@ -152,6 +152,9 @@ pub fn Peer.share_among(edit self, neighbors: [Text]) -> List<Message> {
   // Each place in the list gets an equal part, unless it's written off, and the peer keeps the
   // rest.
   claim @has_handed_out(old self, neighbors, neighbors.size + 1)
+  claim every other: Text {
+    neighbors.has(other) or @links.get(other) == (old @links).get(other)
+  }
 
   share = @held.divided(neighbors.size + 1)
   var messages = List<Message>()

@@ -3,6 +3,7 @@
 import ./gossip {
   Mass, Message, Options, Part, Peer, have_distinct_names, is_at_or_before, is_within,
 }
+import ./laws/network { Network, is_from_present_run, is_newest_on_link }
 
 // What one peer has sent to another, and the other hasn't yet received.
 pub spec fn in_transit(from: Peer, to: Peer, part: Part) -> Int {
@@ -10,7 +11,8 @@ pub spec fn in_transit(from: Peer, to: Peer, part: Part) -> Int {
 }
 
 // Nothing is created or lost. This asks nothing about how the peers came to be as they are, so it
-// holds whatever has been lost, repeated, reordered, written off or restarted.
+// holds whatever has been lost, repeated, reordered, written off or restarted. By itself it's only
+// about their accounts: newest_message_delivers_all and laws/recovery.stet tie those to messages.
 pub proof fn fleet_adds_up(fleet: [Peer], part: Part) {
   require have_distinct_names(fleet), every peer in fleet { peer.deals_only_with(fleet) }
 
@@ -209,4 +211,37 @@ pub fn one_of_several_makes_up_for_all(
 
   messages = sender.share_among(neighbors)
   _ = recipient.receive(messages.get(at) else panic("each neighbor has a message"))
+}
+
+// What's in transit on a link is just what its newest message carries, whichever call made that,
+// however late it arrives, and whatever the fleet has done since.
+pub fn newest_message_delivers_all(edit network: Network, at: Size, from: Size, to: Size) {
+  proved require from < network.peers.size and to < network.peers.size
+  proved require is_newest_on_link(network.sent, at)
+  proved require is_awaited(network.sent[at], network.peers[from], network.peers[to])
+
+  spec before = old network.peers
+
+  claim succeeds and network.peers.size == before.size
+  claim every part: Part {
+    in_transit(network.peers[from], network.peers[to], part) == 0
+  }
+
+  claim every part: Part {
+    network.peers[to].held.steps(part) - before[to].held.steps(part)
+      == in_transit(before[from], before[to], part)
+  }
+
+  network.deliver(at, to)
+}
+
+// Whether the message is yet to arrive, on a link that has no write-off or restart to get over, and
+// its sender hasn't heard of a new run of the recipient since it was sent.
+spec fn is_awaited(message: Message, sender: Peer, recipient: Peer) -> Bool {
+  is_from_present_run(message, sender)
+    and message.to == recipient.name
+    and message.to_run == sender.latest_from(recipient.name)?.run
+    and not recipient.has_passed(message)
+    and has_open_account(sender, recipient)
+    and has_open_account(recipient, sender)
 }

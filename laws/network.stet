@@ -15,6 +15,33 @@ pub type Network { pub readonly peers: List<Peer>, pub readonly sent: List<Messa
   claim every message in @sent {
     every peer in @peers { is_from_past(message, peer) }
   }
+  // The newest message on a link has all that its sender counts as sent there, unless the sender
+  // has since heard of a new run of the recipient.
+  claim every at, message in @sent {
+    every peer in @peers {
+      if is_from_present_run(message, peer) {
+        is_no_later_run(message.to_run, peer.latest_from(message.to)?.run)
+          and if is_newest_on_link(@sent, at)
+              and message.to_run == peer.latest_from(message.to)?.run {
+                peer.has_whole_total(message)
+              }
+      }
+    }
+  }
+
+pub spec fn is_from_present_run(message: Message, peer: Peer) -> Bool {
+  message.from == peer.name and message.stamp.run == peer.run
+}
+
+pub spec fn is_newest_on_link(sent: [Message], at: Int) -> Bool {
+  0 <= at < sent.size and every later in at + 1..sent.size {
+    sent[later].from != sent[at].from or sent[later].to != sent[at].to
+  }
+}
+
+spec fn is_no_later_run(a: Int?, b: Int?) -> Bool {
+  if a is some(run) { b is some(other) and run <= other }
+}
 
 spec fn is_from_past(message: Message, peer: Peer) -> Bool {
   (message.from != peer.name or is_at_or_before(message.stamp, peer.stamp()))

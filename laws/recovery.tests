@@ -2,6 +2,7 @@
 // isn't proved: that the estimates come right too.
 
 import ../gossip { Mass, Options }
+import ../proved { newest_message_delivers_all }
 import ./network { Start }
 
 const fleet_size = 6
@@ -106,4 +107,11 @@ test "a ring gets over any mishaps in two rounds, by either way of sharing, and 
   for peer in network.peers {
     expect peer.estimate() is :settled(figure) and (figure - average).abs() < 0.000001
   }
+}
+
+test "a link's newest message delivers all that's in transit, after its peers have moved on" {
+  var network = ring_after([:share(0, :right), :broadcast(0), :read(0, 7), :share(1, :right)])
+  newest_message_delivers_all(edit network, 2, 0, 1)
+  expect network.peers[1].held.average() is some(average)
+    and (average - 300.0 / 7.0).abs() < 0.000001
 }
