@@ -26,8 +26,6 @@ pub fn two_rounds_put_everything_right(edit network: Network, routes: [Route]) {
 
   // The first round ends each write-off, and tells everyone of each restart.
   for done, route in routes {
-    invariant are_same_peers(network.peers, old network.peers) and is_closed(network.peers)
-    invariant is_clear_apart_from(network.peers, routes)
     invariant every earlier in routes[..done] {
       has_heard(network.peers[earlier.to], network.peers[earlier.from])
     }
@@ -37,7 +35,6 @@ pub fn two_rounds_put_everything_right(edit network: Network, routes: [Route]) {
 
   // The second brings the totals.
   for done, route in routes {
-    invariant are_same_peers(network.peers, old network.peers) and is_closed(network.peers)
     invariant is_clear_apart_from(network.peers, routes[done..])
     invariant every any_route in routes {
       has_heard(network.peers[any_route.to], network.peers[any_route.from])
