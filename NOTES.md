@@ -1,7 +1,7 @@
 # Notes
 
 ## Open questions about the spec
-- **What does "settled" mean?** No peer can see the whole fleet, so it's taken to be a local sign: the peer's estimate has held still, and the shares that arrive have agreed with it, for several messages in a row. The caller chooses how closely and how many.
+- **What does "settled" mean?** No peer can see the whole fleet, so it's taken to be a local sign: the peer's estimate has held still, and the shares that arrive have agreed with it, for several messages in a row. The caller chooses how closely and how many. Rules 5 and 6 disagree about a fleet of one, and rule 6 wins: it never settles.
 - **How little weight is too little?** The caller chooses, as a fraction of the weight that a peer starts with.
 - **What is a reading?** A whole number, in a unit that the caller chooses, since sums of floats aren't exact.
 - **What if a peer dies?** The spec doesn't say, but its neighbors would pour weight into it until nobody had an estimate. So a caller can write off a silent neighbor. Deciding when is the caller's job.
@@ -18,9 +18,9 @@
 ## Other rules
 - A share is rounded toward zero, and the sender keeps the remainder.
 - A neighbor that's listed twice in `share_among` gets two shares. One that's written off gets none, and its part stays with the sender.
-- A peer may list itself as a neighbor, and then has to receive that message like any other. Its own shares count neither for settling nor against it, so a fleet of one never settles.
+- A peer may list itself as a neighbor, and then has to receive that message like any other. Its own shares count neither for settling nor against it.
 - The first share that a peer receives, and each that disagrees, sets the level that later ones have to agree with. An empty share counts neither way, and one that has no positive weight disagrees.
-- For settling, a share is all that one message newly hands over, so it includes those of the lost messages before it. It leaves out what the peer takes back or gives up when it hears of a restart or ends a write-off.
+- For settling, a share is all that one message newly hands over, so it includes those of the lost messages before it. It leaves out what the peer takes back or gives up when it hears of a restart or ends a write-off. A message that was meant for an earlier run of the peer hands over nothing.
 - A new write-off makes the peer unsettled. Writing off the same neighbor again changes nothing.
 - A peer's weight can be negative for a while after a write-off or a restart. It then has no reliable estimate.
 - A peer that restarts with the same run is ignored by each neighbor until it has sent more messages than it had when that neighbor last heard from it.

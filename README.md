@@ -65,7 +65,7 @@ A peer's `name`, `run`, `reading` and `held` can be read. `held` has its value a
 - Once a message has been received, neither it nor an earlier one from its sender changes anything, whatever else that peer does in the same run. A refused message changes nothing either. Any other that's later than the last one on record from its sender is accepted.
 - However many messages were lost, one new one leaves nothing in transit on its link, whether `share_with` or `share_among` made it. (For a neighbor that's listed twice, that's its last one.) This needs that the sender hasn't written the recipient off, that it isn't still addressing another run of the recipient, and that the recipient has no later message on record in the sender's name, as it may after a restart that didn't raise `run`. The recipient gains exactly what was in transit and the new share, unless that message also ends a write-off or tells it of a restart.
 - The newest message on a link carries exactly what's in transit there, however late it arrives and whatever the fleet has done since. This needs that the link has no write-off or restart still to get over, that its sender hasn't meanwhile heard from a run of the recipient that's new to it, and that no message was forged and each restart raised `run`.
-- After a write-off or a restart, what's counted as in transit includes any disagreement between two peers' accounts, which no one message delivers. That goes away again. In a fleet of any size, after any history of losses, repeats, reordering, write-offs, restarts and departures, two rounds of `share_with` leave the peers holding exactly what they contributed. A round is one new message on each link that has anything in transit, in both directions, each arriving before the next is sent. This needs that each restart raised `run`, that no message was forged, and that anyone outside the fleet has been written off. In such a history, no message is refused by the peer that it's for.
+- After a write-off or a restart, what's counted as in transit includes any disagreement between two peers' accounts, which no one message delivers. That goes away again. In a fleet of any size, after any history of losses, repeats, reordering, write-offs, restarts and departures, two rounds of `share_with` leave the peers holding exactly what they contributed. A round is one new message each way on each link that had anything in transit to begin with, each arriving before the next is sent. This needs that each restart raised `run`, that no message was forged, and that anyone outside the fleet has been written off. In such a history, no message is refused by the peer that it's for.
 - `share_with` keeps half, to within a step, or everything if the neighbor is written off. `share_among` returns a message for each neighbor, in order, and hands each an equal part, rounded toward zero, or nothing if it's written off. The peer keeps the rest.
 - A peer with too little weight is `:unreliable`. Any other gives its value divided by its weight, unless that's too large for an F64.
 - An estimate is settled just when it's reliable, `settle_after` shares in a row have agreed, and it's still within `tolerance` of the level that they agreed on. A share agrees if it has positive weight, and both its average and the peer's new one are within `tolerance` of that level. The first share, and any that doesn't agree, makes the peer's average the level and starts the count again. A new write-off forgets both. An empty share, or one of the peer's own, counts neither way. So whatever happens to a peer, it's never settled unless the last `settle_after` shares from others agree with one figure, and its estimate does too.

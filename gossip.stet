@@ -58,7 +58,7 @@ pub type Peer {
   claim every method {
     @name == old @name and @run == old @run and identical(@options, old @options)
   }
-  // Only what arrives can bring it closer to settling.
+  // Only a message or a write-off changes its level, or its count of shares that agree.
   claim every method except [receive, write_off] { identical(@streak, old @streak) }
 
 // What became of a message. One that's repeated, or was overtaken by a later one, is outdated.
