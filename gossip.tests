@@ -203,6 +203,27 @@ test "peers recover from an outage that drained them to the last step" {
   expect is_settled_at(ann, 25.5) and is_settled_at(bob, 25.5)
 }
 
+test "a peer settles, though its neighbor shares so often that it drains to the last step" {
+  var ann = Peer("ann", 1, 10), bob = Peer("bob", 1, 41)
+  shares_per_round = each(70, 100, 1000)
+  for _ in 0..30 {
+    expect bob.receive(ann.share_with("bob")) == :accepted
+    for _ in 0..shares_per_round { expect ann.receive(bob.share_with("ann")) == :accepted }
+  }
+
+  expect is_settled_at(ann, 25.5)
+}
+
+test "a hub settles, though most of its many neighbors have drained while they wait their turn" {
+  var hub = Peer("hub", 1, 700)
+  var leaves = List.filled_by(100, who => Peer("{who}", 1, if who % 2 == 0 { 600 } else { 800 }))
+  for round in 0..600 {
+    for edit leaf in leaves { expect hub.receive(leaf.share_with("hub")) == :accepted }
+    expect leaves[round % 100].receive(hub.share_with("{round % 100}")) == :accepted
+    if round >= 500 { expect is_settled_at(hub, 700.0) }
+  }
+}
+
 test "the largest and smallest readings have an exact average" {
   var ann = Peer("ann", 1, Int.max_value()), bob = Peer("bob", 1, Int.min_value())
   exchange(edit ann, edit bob, 100)
