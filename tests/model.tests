@@ -131,3 +131,35 @@ test "after any mishaps, the survivors hold exactly what they contributed, and s
     expect peer.estimate() is :settled(figure) and (figure - average).abs() < 0.000001
   }
 }
+
+// The default tolerance is a trillionth of the largest of these.
+type Level = Int where -10_000_000_000 <= it <= 10_000_000_000
+
+// One peer shares so many times running, with one peer or with all, and each nth lot gets through.
+data Burst { from: Who, to: Who?, times: u8, nth: Int where 1 <= it <= 4 }
+
+test "peers that all have one reading stay settled on it, however unevenly they share" (
+  reading: Level,
+  bursts: List<Burst>,
+) {
+  var peers = names.map(name => Peer(name, 0, reading))
+  for _ in 0..10 { exchange_all(edit peers) }
+
+  for burst in bursts {
+    for count in 1..=Int(burst.times) {
+      messages = if burst.to is some(to) {
+        [peers[burst.from].share_with(names[to])] + List<Message>()
+      } else {
+        peers[burst.from].share_among(names)
+      }
+
+      if count % burst.nth != 0 { continue }
+      for message in messages {
+        edit peer = peers.first_where(peer => peer.name == message.to) else panic("it's a member")
+        expect peer.receive(message) == :accepted
+        if peer.estimate() is :unreliable { continue }
+        expect peer.estimate() is :settled(figure) and (figure - F64(reading)).abs() < 0.001
+      }
+    }
+  }
+}
