@@ -19,7 +19,7 @@
 - A share is rounded toward zero, and the sender keeps the remainder.
 - A neighbor that's listed twice in `share_among` gets two shares. One that's written off gets none, and its part stays with the sender.
 - A peer may list itself as a neighbor, and then has to receive that message like any other. Its own shares count neither for settling nor against it.
-- The first share that a peer receives, and each that disagrees, sets the level that later ones have to agree with. An empty share counts neither way, and one that has no positive weight disagrees.
+- The first share that a peer receives, and each that disagrees, sets the level that later ones have to agree with. One that has no positive weight disagrees, unless it's empty or a sliver that's on the level but for rounding.
 - For settling, a share is all that one message newly hands over, so it includes those of the lost messages before it. It leaves out what the peer takes back or gives up when it hears of a restart or ends a write-off. A message that was meant for an earlier run of the peer hands over nothing.
 - A new write-off makes the peer unsettled. Writing off the same neighbor again changes nothing.
 - A peer's weight can be negative for a while after a write-off or a restart. It then has no reliable estimate.

@@ -68,7 +68,7 @@ A peer's `name`, `run`, `reading` and `held` can be read. `held` has its value a
 - After a write-off or a restart, what's counted as in transit includes any disagreement between two peers' accounts, which no one message delivers. That goes away again. In a fleet of any size, after any history of losses, repeats, reordering, write-offs, restarts and departures, two rounds of `share_with` leave the peers holding exactly what they contributed. A round is one new message each way on each link that had anything in transit to begin with, each arriving before the next is sent. This needs that each restart raised `run`, that no message was forged, and that anyone outside the fleet has been written off. In such a history, no message is refused by the peer that it's for.
 - `share_with` keeps half, to within a step, or everything if the neighbor is written off. `share_among` returns a message for each neighbor, in order, and hands each an equal part, rounded toward zero, or nothing if it's written off. The peer keeps the rest.
 - A peer with too little weight is `:unreliable`. Any other gives its value divided by its weight, unless that's too large for an F64.
-- An estimate is settled just when it's reliable, `settle_after` shares in a row have agreed, and it's still within `tolerance` of the level that they agreed on. A share agrees if it has positive weight, and both its average and the peer's new one are within `tolerance` of that level. The first share, and any that doesn't agree, makes the peer's average the level and starts the count again. A new write-off forgets both. An empty share, or one of the peer's own, counts neither way. So whatever happens to a peer, it's never settled unless the last `settle_after` shares from others agree with one figure, and its estimate does too.
+- An estimate is settled just when it's reliable, `settle_after` shares in a row have agreed, and it's still within `tolerance` of the level that they agreed on. A share agrees if it has positive weight, and both its average and the peer's new one are within `tolerance` of that level. The first share, and any that doesn't agree, makes the peer's average the level and starts the count again. A new write-off forgets both. Three kinds of share count neither way: an empty one, one of the peer's own, and a sliver that's on the level but for rounding (it has under 2^-16 of a unit of weight, and moving its value and weight by 2^16 steps each could put it there). So whatever happens to a peer, it's never settled unless the last `settle_after` shares that count agree with one figure, and its estimate does too.
 - A message reads back from its bytes as it was written.
 
 The laws about several peers or calls are in [proved.stet](proved.stet), and those about a whole fleet's history are in [laws/](laws).
@@ -77,6 +77,7 @@ The proofs are about calls that return, and rely on the claims of the `big` and 
 
 ## What's only tested
 - That estimates converge on the true average and settle: on rings, stars and meshes that lose a third of their messages, and after changed readings, restarts and write-offs.
+- That rounding doesn't unsettle peers that agree, however unevenly they share, with readings up to a trillion times the tolerance.
 - That two rounds of `share_among` get over write-offs and restarts as those of `share_with` do, in a ring of six and in a mesh of three.
 - That a peer that restarts with the same `run` is put right in the end.
 - That the defaults are those above.

@@ -261,8 +261,8 @@ pub fn Peer.receive(edit self, message: Message) -> Receipt fails Misaddressed {
   link.accept(message, @run)
   @held = @held.plus(link.balance().minus(before))
 
-  // Neither an empty share nor one of this peer's own says what anyone else estimates.
-  if not share.is_zero() and message.from != @name {
+  // One of this peer's own shares doesn't say what anyone else estimates.
+  if message.from != @name and @streak.can_judge(share) {
     @streak.observe(share.average(), @held.average(), @options.tolerance)
   }
 
@@ -366,7 +366,18 @@ pub spec fn average_of(mass: Mass) -> F64? {
 pub spec fn Peer.opinion_in(self, message: Message) -> Mass? {
   if message.from == @name or @has_passed(message) { return none }
   share = (@links.get(message.from) else Link.new()).share_in(message, @run)
-  if share.steps(:value) == 0 and share.steps(:weight) == 0 { none } else { share }
+  is_empty = share.steps(:value) == 0 and share.steps(:weight) == 0
+  if is_empty or is_lost_in_rounding(share, @level()) { none } else { share }
+}
+
+// Whether a share has under 2^-16 of a unit of weight, and moving its value and its weight by 2^16
+// steps each could put it on the level.
+pub spec fn is_lost_in_rounding(share: Mass, level: F64?) -> Bool {
+  share.weight.to_int() is some(weight)
+    and -(1 << 48) < weight < 1 << 48
+    and share.value.to_float() is some(value)
+    and level is some(figure)
+    and (value - figure * F64(weight)).abs() <= 65_536.0 * (1.0 + figure.abs())
 }
 
 // Whether this peer has accepted that message, or a later one from the same sender.

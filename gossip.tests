@@ -214,6 +214,15 @@ test "a peer settles, though its neighbor shares so often that it drains to the 
   expect is_settled_at(ann, 25.5)
 }
 
+test "the slivers of a neighbor that disagrees don't settle a peer" {
+  options = Options { settle_after: 1 }
+  var ann = Peer("ann", 1, 0, options), bob = Peer("bob", 1, each(1, -1, 1000))
+  for _ in 0..200 {
+    expect ann.receive(bob.share_with("ann")) == :accepted
+    expect ann.estimate() is :unsettled(_)
+  }
+}
+
 test "a hub settles, though most of its many neighbors have drained while they wait their turn" {
   var hub = Peer("hub", 1, 700)
   var leaves = List.filled_by(100, who => Peer("{who}", 1, if who % 2 == 0 { 600 } else { 800 }))

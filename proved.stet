@@ -103,8 +103,8 @@ pub fn stale_changes_nothing(
 }
 
 // Whatever has happened to a peer, it's only settled if it has heard more than `settle_after`
-// shares from others since its last write-off, and the latest `settle_after` of those are all
-// within the tolerance of one level, as its own average is.
+// shares that count since its last write-off, and the latest `settle_after` of those are all within
+// the tolerance of one level, as its own average is. `opinion_in` says which shares count.
 pub fn settles_only_on_agreement(
   name: Str,
   run: Int,

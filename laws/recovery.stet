@@ -91,6 +91,9 @@ fn pass(edit network: Network, route: Route) {
   }
 
   network.share_with(route.from, network.peers[route.to].name)
+
+  // Sending only opens a link to a member. Without this step, the proof needs a long search.
+  prove if is_closed(before) { is_closed(network.peers) }
   network.deliver(network.sent.size - 1, route.to)
 }
 

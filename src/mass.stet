@@ -3,9 +3,16 @@
 
 import big { Integer }
 
-// How many steps one unit of value or weight is divided into. Rounding a share to a whole step
-// disturbs an estimate by far less than an F64 of ordinary size can show.
+// How many steps one unit of value or weight is divided into.
 pub const steps_per_unit: i128 = 1 << 64
+
+// A share with less weight than this, in steps, is a sliver. In any other, a step of rounding only
+// shows in about the 15th digit of its average.
+const sliver_weight = 1 << 48
+
+// How many steps of rounding a sliver is allowed. A peer that splits what it holds may keep a step
+// too many for each neighbor, so this is enough for tens of thousands of them.
+const rounding_steps = 65_536.0
 
 // An amount of value and an amount of weight that travel together. Both are counted in steps. A
 // weight can be negative for a while after a neighbor is written off, and is then shared like any
@@ -59,6 +66,16 @@ pub fn Mass.weighs_at_least(self, percent: Int) -> Bool {
 // The value for each unit of weight, or none if there's no weight or no F64 is that large.
 pub fn Mass.average(self) -> F64? {
   if @weight.sign() <= 0 { none } else { @value.divide_to_float(@weight) }
+}
+
+// Whether this is a sliver that has this average, or would have but for rounding.
+pub fn Mass.is_sliver_of(self, average: F64) -> Bool {
+  weight = @weight.to_int() else return false
+  if not (-sliver_weight < weight < sliver_weight) { return false }
+  value = @value.to_float() else return false
+
+  // A step of weight is worth as much as `average` steps of value.
+  (value - average * F64(weight)).abs() <= rounding_steps * (1.0 + average.abs())
 }
 
 fn quotient(amount: Integer, parts: Int) -> Integer {

@@ -78,6 +78,36 @@ test "an empty share counts neither for settling nor against it" {
   expect ann.is_settled()
 }
 
+fn in_steps(value: Int, weight: Int) -> Mass {
+  Mass { value: Integer.from_int(value), weight: Integer.from_int(weight) }
+}
+
+test "a sliver that's on the level but for rounding counts neither for settling nor against it" {
+  var ann = listening_at_zero()
+  sliver = each(in_steps(0, 1), in_steps(7, 0), in_steps(-65_536, 3), in_steps(0, (1 << 48) - 1))
+  ann.hear(thousandths(0, 1000))
+  ann.hear(sliver, 5)
+  expect not ann.is_settled()
+  ann.hear(thousandths(0, 1000))
+  ann.hear(sliver)
+  expect ann.is_settled()
+}
+
+test "a sliver that's further off than rounding explains still disagrees" {
+  var ann = listening_at_zero()
+  ann.hear(thousandths(0, 1000), 2)
+  ann.hear(in_steps(each(65_537, -65_537), each(-3, 0, 3)))
+  expect not ann.is_settled()
+}
+
+test "a share with 2^-16 of a unit of weight is no sliver" {
+  var ann = listening_at_zero()
+  ann.hear(in_steps(0, 1 << 48), 2)
+  expect ann.is_settled()
+  ann.hear(in_steps(0, -(1 << 48)))
+  expect not ann.is_settled()
+}
+
 test "a share with no positive weight disagrees, however little it moves the estimate" {
   var ann = listening_at_zero()
   ann.hear(thousandths(0, 1000), 2)
