@@ -1,3 +1,4 @@
+import codec
 import ./mass { Mass }
 
 test "a message reads back as it was written" (message: Message) {
@@ -17,3 +18,19 @@ test "a message that's cut short or has bytes after it is refused" {
 }
 
 test "an ordinary message fits easily in a datagram" { expect sample().encode().size < 150 }
+
+// A fleet is upgraded a peer at a time, so the bytes mustn't change. A round trip can't show that.
+test "a packet from an earlier build reads back, and is written the same way" {
+  hex = "85610ac60db815ef492d9643626f628207642bd31d00505c18a3011a40420f43"
+    + "616e6e1d00505c18a30182949119ce58182d3133343636313233313733383037"
+    + "393732363739363830543138343436373434303733373039353531363136"
+  packet = codec.from_hex(hex) else panic("it's hex")
+  expect Message.decode(packet) == sample()
+  expect sample().encode() == packet
+}
+
+test "a total of thousands of digits reads back" {
+  var message = sample()
+  message.total.value = message.total.value.shl(20_000)
+  expect Message.decode(message.encode()) == message
+}
