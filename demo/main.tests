@@ -14,3 +14,24 @@ test "the fleet follows a busy server, a dead one and its return" {
   expect printed.contains("average is 37.5.\n" + all_settled("37.5", names[..4]))
   expect printed.contains("average is 31.\n" + all_settled("31.0", names))
 }
+
+test "a server that restarts with other neighbors is counted once" {
+  var stdout = FakeStdout.new()
+  with Console = edit stdout, Log = FakeLog.new() {
+    var fleet = Fleet { rng: random.new(1) }
+    for place, load in [10, 20, 30, 40, 100] { fleet.start(place, 1, load) }
+    fleet.run(60, "Starting")
+    fleet.servers["yew"] = Server("yew", 2, 5, each(["elm"] + List<Text>(), List<Text>()))
+    fleet.run(150, "With yew moved")
+  }
+
+  expect stdout.out.utf8_lossy().contains("average is 21.\n" + all_settled("21.0", names))
+}
+
+test "a server drops a packet that's damaged or for another, and is none the worse" {
+  var ash = Server("ash", 1, 10, ["elm"]), elm = Server("elm", 1, 20, ["fir"])
+  packet = elm.tick()[0].contents
+  before = copy ash
+  with Log = FakeLog.new() { ash.hear(each(packet[..], packet[1..])) }
+  expect ash.peer.held == before.peer.held and ash.silences == before.silences
+}

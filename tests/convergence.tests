@@ -102,6 +102,14 @@ test "a fleet that has run for a long time gets over a restart, and then a death
   fleet.expect_settled()
 }
 
+test "a ring whose links go one way gets over a restart" {
+  var fleet = Fleet(:one_way_ring, 10, each(1, 2))
+  fleet.run(1000)
+  fleet.peers[4] = Peer("4", 2, 5000)
+  fleet.run(1500)
+  fleet.expect_settled()
+}
+
 test "in a well-connected fleet, no peer settles far from the average on its way there" {
   var fleet = Fleet(each(Shape.chords, Shape.full), 20, each(0..5))
   average = F64(fleet.peers.sum(peer => peer.reading)) / 20.0
