@@ -49,15 +49,16 @@ A peer's `name`, `run`, `reading` and `held` can be read. `held` has its value a
 
 | In `Options` | Default | Meaning |
 |-|-|-|
-| `tolerance` | 0.01 | How far apart two figures may be and still agree, in the readings' unit. If readings never hold still, set it above their jitter. |
+| `tolerance` | 0.01 | How far apart two figures may be and still agree, in the readings' unit. If readings never hold still, set it above their jitter. Keep it above a trillionth of the average, and above 0, or rounding may stop a peer from ever settling. |
 | `settle_after` | 10 | How many shares in a row have to agree before the estimate is settled. |
 | `min_weight_percent` | 1 | With less than this much of the weight that it started with, a peer is `:unreliable`. |
 
 ## Running a fleet
 - **Keep sharing with the same few neighbors,** on a timer. Only the next message on a link makes up for a lost one. Every peer has to be reachable from every other, and neighbors chosen at random make a large fleet settle much sooner. In one trial, 20,000 peers with 8 each, losing 30% of their messages, settled within 40 rounds, apart from 0.2% that were short of weight.
-- **Write off a neighbor that stays silent,** or it will soak up the fleet's weight until nobody has an estimate. Its reading leaves the average once all its neighbors have done so, and until then estimates can be well off. Keep sending to it, so that the link heals if it's alive. A peer keeps a small record of every name that it has dealt with.
+- **Write off a neighbor that stays silent,** or it will soak up the fleet's weight until nobody has an estimate. Its reading leaves the average once all its neighbors have done so, and until then estimates can be well off. Keep sending to it, so that the link heals if it's alive. Count anyone that sends to you as a neighbor, as the demo does. Otherwise a peer that dies, or restarts with other neighbors, leaves the fleet settled on a wrong average for good. A peer keeps a small record of every name that it has dealt with.
+- **A link that fails in one direction isn't dealt with.** The end that hears nothing writes the other off, but the other still hears it, and keeps handing it weight. The fleet can settle on a wrong average, and then runs out of weight, until the link is mended or both ends write it off and stop using it.
 - **After a restart, use the same name and a higher `run`.** Nothing needs saving. Noticing a death or a restart takes messages in both directions on a link.
-- **Settled is a local sign.** A peer can't know of a change that hasn't reached it, and in a long, thin fleet it can settle many tolerances from the true average. An unsettled estimate can overshoot the range of the readings just after a change. A peer that has heard from nobody never settles.
+- **Settled is a local sign.** A peer can't know of a change that hasn't reached it, so in a long, thin fleet it can settle anywhere in the range of the readings: in a ring of 40 with 0 on one side and 100 on the other, some settle on 0 at first. A write-off or a restart undoes a link's whole history, so in a fleet that has run for a long time, a peer can briefly settle on an average from long ago. An unsettled estimate can overshoot the range of the readings just after a change. A peer that has heard from nobody never settles.
 - **Peers are trusted.** A forged or damaged message can make the average anything, so use a transport that checks who sent a packet and that it's intact.
 
 ## What's proved
@@ -79,9 +80,9 @@ The proofs are about calls that return, and rely on the claims of the `big` and 
 - That estimates converge on the true average and settle: on rings, stars and meshes that lose a third of their messages, and after changed readings, restarts and write-offs.
 - That rounding doesn't unsettle peers that agree, however unevenly they share, with readings up to a trillion times the tolerance.
 - That two rounds of `share_among` get over write-offs and restarts as those of `share_with` do, in a ring of six and in a mesh of three.
-- That a peer that restarts with the same `run` is put right in the end.
+- That a peer that restarts with the same `run` is put right in the end, and that the demo's servers get over one that restarts with other neighbors.
 - That the defaults are those above.
-- That a packet that's cut short, or has bytes added, is refused.
+- That a packet that's cut short, or has bytes added, is refused, and that the format of a packet stays the same.
 
 ## What's checked at run time
 - That `tolerance` isn't negative, `settle_after` is at least 1, and `min_weight_percent` is from 1 to 100, wherever the compiler can't tell that of a caller's options.
