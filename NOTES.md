@@ -1,10 +1,7 @@
 # Notes
 
 ## Open questions about the spec
-- **What does "settled" mean?** No peer can see the whole fleet, so it's taken to be a local sign: the peer's estimate has held still, and the shares that arrive have agreed with it, for several messages in a row. The caller chooses how closely and how many. Rules 5 and 6 disagree about a fleet of one, and rule 6 wins: it never settles.
-- **May a settled estimate be far off?** Today it may: in a long, thin fleet, and briefly after a write-off or a restart in an old one. Ruling out the first takes a bound on the fleet's size from the caller, and settling would be slower. Ruling out the second takes neighbors that agree to clear their totals now and then, which changes the messages.
 - **What if a link fails in one direction for good?** Today only one end writes it off, so the fleet can settle on a wrong average and then runs out of weight. A message could say that its recipient is written off, so that both ends cancel the account. That changes the packet's format, and a link would take a round longer to heal.
-- **What if the tolerance is finer than an F64 can show?** It's taken as given, so a fleet may never settle with a tolerance of 0, or with the default and an average of 2^53 + 1. The alternative is to widen it for the caller.
 - **How little weight is too little?** The caller chooses, as a fraction of the weight that a peer starts with.
 - **What is a reading?** A whole number, in a unit that the caller chooses, since sums of floats aren't exact.
 - **What if a peer dies?** The spec doesn't say, but its neighbors would pour weight into it until nobody had an estimate. So a caller can write off a silent neighbor. Deciding when is the caller's job.
@@ -15,10 +12,13 @@
 2. A repeated or outdated message changes nothing.
 3. A later message makes up for all the earlier ones that were lost.
 4. A peer that holds too little weight says that it has no reliable estimate.
-5. If readings hold still and messages keep getting through, every peer that holds enough weight comes to the true average, and settles, however unevenly peers share. That needs a tolerance that's above a trillionth of the average.
+5. If readings hold still and messages keep getting through, every peer that holds enough weight comes to the true average, and settles, however unevenly peers share. That needs a tolerance that's above 0 and above a trillionth of the average. A fleet of one has the true average, but never settles.
 6. A peer never calls itself settled without hearing others agree, and stops when it hears one disagree.
 
 ## Other rules
+- Settled is a local sign: the peer's estimate has held still, and the shares that arrive have agreed with it, for several messages in a row. It takes no bound on the fleet's size, so in a long, thin fleet a settled estimate can be far off.
+- Neighbors don't clear their totals, so a write-off or a restart undoes a link's whole history.
+- The tolerance is taken as given, and is never widened, even if it's finer than an F64 can show.
 - A share is rounded toward zero, and the sender keeps the remainder.
 - A neighbor that's listed twice in `share_among` gets two shares. One that's written off gets none, and its part stays with the sender.
 - A peer may list itself as a neighbor, and then has to receive that message like any other. Its own shares count neither for settling nor against it.
