@@ -285,6 +285,25 @@ test "a write-off unsettles a peer" {
   expect ann.estimate() == :unsettled(5.0)
 }
 
+test "a write-off by one end cancels the account at both, until messages go both ways again" {
+  var ann = Peer("ann", 1, 10), bob = Peer("bob", 1, 40)
+  exchange(edit ann, edit bob, 30)
+  expect is_settled_at(ann, 25.0) and is_settled_at(bob, 25.0)
+
+  bob.write_off("ann")
+  notice = bob.share_with("ann")
+  expect ann.receive(notice) == :accepted
+  expect ann.held == quarters(40, 4) and ann.estimate() == :unsettled(10.0)
+  _ = ann.share_with("bob")
+  expect ann.held == quarters(40, 4)
+
+  exchange(edit ann, edit bob, 3)
+  expect ann.held.plus(bob.held) == quarters(200, 8)
+  before = copy ann
+  expect ann.receive(notice) == :outdated
+  expect ann == before
+}
+
 test "peers that wrote each other off come together again" {
   var ann = Peer("ann", 1, 10), bob = Peer("bob", 1, 40)
   exchange(edit ann, edit bob, 30)

@@ -35,3 +35,119 @@ test "a server drops a packet that's damaged or for another, and is none the wor
   with Log = FakeLog.new() { ash.hear(each(packet[..], packet[1..])) }
   expect ash.peer.held == before.peer.held and ash.silences == before.silences
 }
+
+// A ring of servers, each named by its position. In a tick every server sends, and then the packets
+// arrive, apart from those on a route that's down.
+type Ring { servers: List<Server>, down: Set<Route> = Set() }
+data Route { from: Int, to: Int }
+
+fn ring_server(who: Int, size: Int, run: Int, load: Int) -> Server {
+  Server("{who}", run, load, ["{(who + 1) % size}", "{(who + size - 1) % size}"])
+}
+
+fn Ring.new(loads: [Int]) -> Ring {
+  Ring { servers: List.filled_by(loads.size, who => ring_server(who, loads.size, 1, loads[who])) }
+}
+
+fn Ring.cut(edit self, from: Int, to: Int) { @down.add(Route { from, to }) }
+
+fn Ring.deliver(edit self, packet: Packet) {
+  to = packet.to.to_int() else panic("a name is a position")
+  with Log = FakeLog.new() { @servers[to].hear(packet.contents) }
+}
+
+fn Ring.run(edit self, ticks: Int) {
+  for _ in 0..ticks {
+    var packets = List<Packet>()
+    for from, edit server in @servers {
+      for packet in server.tick() {
+        to = packet.to.to_int() else panic("a name is a position")
+        if not @down.has(Route { from, to }) { packets.push(packet) }
+      }
+    }
+
+    for packet in packets { @deliver(packet) }
+  }
+}
+
+fn expect_settled_on(average: F64, servers: [Server]) {
+  for server in servers {
+    expect server.peer.estimate() is :settled(figure) and (figure - average).abs() <= 0.1
+  }
+}
+
+fn Ring.expect_to_settle_on(edit self, average: F64) {
+  @run(200)
+  expect_settled_on(average, @servers)
+}
+
+const five_loads: List<Int> = [10, 20, 30, 40, 100]
+
+fn settled_ring() -> Ring {
+  var ring = Ring(five_loads)
+  ring.expect_to_settle_on(40.0)
+  ring
+}
+
+test "a ring keeps its average while a link is down in one direction, and when that's mended" {
+  var ring = settled_ring()
+  ring.cut(0, 1)
+  ring.expect_to_settle_on(40.0)
+  ring.run(1000)
+  expect_settled_on(40.0, ring.servers)
+
+  ring.servers[0].peer.set_reading(60)
+  ring.expect_to_settle_on(50.0)
+  ring.down.clear()
+  ring.expect_to_settle_on(50.0)
+}
+
+test "a link may be down in one direction before anyone has heard anyone" {
+  var ring = Ring(five_loads)
+  ring.cut(0, 1)
+  ring.expect_to_settle_on(40.0)
+}
+
+test "either end of a link that's down in one direction may restart" {
+  var ring = settled_ring()
+  ring.cut(0, 1)
+  ring.run(200)
+  (who, load) = each((0, 35), (1, 45))
+  ring.servers[who] = ring_server(who, 5, 2, load)
+  ring.expect_to_settle_on(45.0)
+}
+
+test "a server that can't hear, or can't be heard, is left out until that's mended" {
+  var ring = settled_ring()
+  is_deaf = each(true, false)
+  for neighbor in [0, 3] {
+    if is_deaf { ring.cut(neighbor, 4) } else { ring.cut(4, neighbor) }
+  }
+
+  ring.run(200)
+  expect_settled_on(25.0, ring.servers[..4])
+  expect ring.servers[4].peer.estimate() == :unsettled(100.0)
+  ring.down.clear()
+  ring.expect_to_settle_on(40.0)
+}
+
+// Whether the server would hand that neighbor any weight, if it shared now.
+fn Server.would_share_with(self, neighbor: Str) -> Bool {
+  var peer = copy @peer
+  _ = peer.share_with(neighbor)
+  peer.held.weight != @peer.held.weight
+}
+
+test "a link that was down both ways may come back one direction at a time" {
+  var ring = settled_ring()
+  ring.cut(0, 1)
+  ring.cut(1, 0)
+  ring.run(100)
+  _ = ring.down.swap_remove(each(Route { from: 0, to: 1 }, Route { from: 1, to: 0 }))
+  ring.expect_to_settle_on(40.0)
+  expect not ring.servers[0].would_share_with("1") and not ring.servers[1].would_share_with("0")
+
+  ring.down.clear()
+  ring.expect_to_settle_on(40.0)
+  expect ring.servers[0].would_share_with("1") and ring.servers[1].would_share_with("0")
+}
