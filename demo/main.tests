@@ -151,3 +151,53 @@ test "a link that was down both ways may come back one direction at a time" {
   ring.expect_to_settle_on(40.0)
   expect ring.servers[0].would_share_with("1") and ring.servers[1].would_share_with("0")
 }
+
+type Place = Int where 0 <= it < 5
+type Ticks = Int where 0 <= it <= 2 * patience
+
+// A route is given by its sender, and by whether it goes forward round the ring.
+type Mishap = cut(Place, Bool) | mend(Place, Bool) | restart(Place, u8) | wait(Ticks)
+
+fn route_from(from: Place, is_forward: Bool) -> Route {
+  Route { from, to: (from + if is_forward { 1 } else { 4 }) % 5 }
+}
+
+// The servers that one can reach, itself included, by links that work both ways.
+fn Ring.group_of(self, who: Place) -> List<Server> {
+  var members = Set.of([Int(who)])
+  for is_forward in [true, false] {
+    var route = route_from(who, is_forward)
+    while not @down.has(route) and not @down.has(Route { from: route.to, to: route.from }) {
+      if not members.add(route.to) { break }
+      route = route_from(route.to, is_forward)
+    }
+  }
+
+  members.keys().map(member => @servers[member])
+}
+
+test "whichever routes go down, each server settles on the average of those that it's joined to" (
+  mishaps: List<Mishap>,
+) {
+  var ring = Ring(five_loads)
+  for mishap in mishaps {
+    match mishap {
+      :cut(from, is_forward) => ring.down.add(route_from(from, is_forward))
+      :mend(from, is_forward) => _ = ring.down.swap_remove(route_from(from, is_forward))
+      :restart(who, load) =>
+        ring.servers[who] = ring_server(who, 5, ring.servers[who].peer.run + 1, load)
+      :wait(ticks) => ring.run(ticks)
+    }
+  }
+
+  ring.run(200)
+  for who, server in ring.servers {
+    group = ring.group_of(who)
+    average = F64(group.sum(member => member.peer.reading)) / F64(group.size)
+    if group.size == 1 {
+      expect server.peer.estimate() == :unsettled(average)
+    } else {
+      expect_settled_on(average, [server])
+    }
+  }
+}

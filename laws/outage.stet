@@ -1,0 +1,68 @@
+// A link that's down in one direction mustn't soak up the fleet's value or weight. Only the end
+// that hears nothing can tell that it's down, so this proves that a write-off by that end is
+// enough.
+
+import ../gossip { Options, Part, Peer, Stamp, is_at_or_before }
+import ./network { Network }
+
+// Anything that can happen in a fleet. Each begins with the position of the peer that it happens
+// to.
+pub type Event =
+  | read(Size, Int)
+  | share(Size, Text)
+  | broadcast(Size, List<Text>)
+  | deliver(Size, Size)
+  | write_off(Size, Text)
+  | restart(Size, Int, Int, Options)
+
+// After any history, one peer writes another off, and from then on hears nothing from it. Anything
+// else may happen, apart from a restart of the first, whose new run has to write the other off
+// again. Once the other has accepted any later message from it, the link holds nothing.
+pub fn one_write_off_empties_link(edit network: Network, deaf: Size, other: Size, events: [Event]) {
+  proved require deaf < network.peers.size and other < network.peers.size and deaf != other
+
+  claim network.peers.size == old network.peers.size
+  claim if has_heard_since(network.peers[other], (old network.peers)[deaf]) {
+    counts_nothing_for(network.peers[deaf], network.peers[other])
+      and counts_nothing_for(network.peers[other], network.peers[deaf])
+  }
+
+  network.write_off(deaf, network.peers[other].name)
+  for event in events { happen(edit network, deaf, other, event) }
+}
+
+// Passes over an event that's impossible, or that the law leaves out.
+fn happen(edit network: Network, deaf: Size, other: Size, event: Event) {
+  proved require deaf < network.peers.size and other < network.peers.size
+
+  size = network.peers.size
+  match event {
+    :read(who, reading) if who < size => network.set_reading(who, reading)
+    :share(who, neighbor) if who < size => network.share_with(who, neighbor)
+    :broadcast(who, neighbors) if who < size => network.share_among(who, neighbors)
+    :deliver(who, at) if who < size and at < network.sent.size => {
+      is_lost = who == deaf and network.sent[at].from == network.peers[other].name
+      if not is_lost {
+        network.deliver(at, who) catch _ {}
+      }
+    }
+    :write_off(who, neighbor) if who < size => network.write_off(who, neighbor)
+    :restart(who, run, reading, options) if who < size and who != deaf => if run
+        > network.peers[who].run {
+      network.restart(who, run, reading, options)
+    }
+    else => {}
+  }
+}
+
+// Whether the peer has accepted a message that the sender made after it was as it's given here.
+spec fn has_heard_since(peer: Peer, sender: Peer) -> Bool {
+  peer.latest_from(sender.name) is some(latest) and not is_at_or_before(latest, sender.stamp())
+}
+
+// Whether none of what the peer holds came from the other, and none of what it lacks went there.
+spec fn counts_nothing_for(peer: Peer, other: Peer) -> Bool {
+  every part: Part {
+    peer.sent_to(other.name, part) == 0 and peer.received_from(other.name, part) == 0
+  }
+}
