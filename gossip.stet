@@ -123,7 +123,7 @@ pub fn Peer.share_with(edit self, neighbor: Str) -> Message {
 
   // The peer keeps half, give or take the rounding.
   claim every part: Part {
-    if (old self).has_written_off(neighbor) {
+    if (old self).has_cancelled(neighbor) {
       @held.steps(part) == old @held.steps(part)
     } else {
       -1 <= 2 * @held.steps(part) - old @held.steps(part) <= 1
@@ -149,8 +149,8 @@ pub fn Peer.share_among(edit self, neighbors: [Text]) -> List<Message> {
     neighbors[at + 1..].has(message.to) or @has_whole_total(message)
   }
 
-  // Each place in the list gets an equal part, unless it's written off, and the peer keeps the
-  // rest.
+  // Each place in the list gets an equal part, unless its account is cancelled, and the peer keeps
+  // the rest.
   claim @has_handed_out(old self, neighbors, neighbors.size + 1)
   claim every other: Text {
     neighbors.has(other) or @links.get(other) == (old @links).get(other)
@@ -181,7 +181,7 @@ fn Peer.hand_over(edit self, neighbor: Str, share: Mass) -> Message {
   claim @is_current(result) and result.to == neighbor
   claim @messages_sent == old @messages_sent + 1 and @has_only_sent_since(old self)
   claim every part: Part {
-    handed = if (old self).has_written_off(neighbor) { 0 } else { share.steps(part) }
+    handed = if (old self).has_cancelled(neighbor) { 0 } else { share.steps(part) }
     @held.steps(part) == old @held.steps(part) - handed
       and @sent_to(neighbor, part) == (old self).sent_to(neighbor, part) + handed
   }
@@ -192,16 +192,23 @@ fn Peer.hand_over(edit self, neighbor: Str, share: Mass) -> Message {
 
   edit link = @links.get_or_insert(neighbor, Link.new())
 
-  // One that's written off gets no share, but still gets a message, so that if it has written this
-  // peer off too, the two can find each other again.
-  if not link.is_written_off {
+  // While the account is cancelled the neighbor gets no share, but still gets a message, so that it
+  // learns of a write-off, and so that the two can find each other again.
+  if not link.is_cancelled() {
     link.sent = link.sent.plus(share)
     @held = @held.minus(share)
   }
 
   @messages_sent += 1
-  stamp = Stamp { run: @run, sequence: @messages_sent }
-  Message { from: @name, stamp, to: neighbor, to_run: link.latest?.run, total: link.sent }
+  Message {
+    from: @name,
+    stamp: Stamp { run: @run, sequence: @messages_sent },
+    to: neighbor,
+    to_run: link.latest?.run,
+    total: link.sent,
+    // Only its own write-off, or two ends that had told each other would never stop.
+    is_write_off: link.is_written_off,
+  }
 }
 
 // Folds in a message, along with any earlier ones from its sender that haven't arrived.
@@ -212,10 +219,17 @@ pub fn Peer.receive(edit self, message: Message) -> Receipt fails Misaddressed {
   // A message that's refused, repeated or outdated changes nothing.
   claim if fails or (old self).has_passed(message) { identical(self, old self) }
 
-  // Any other sets the account with its sender to its total, whatever was lost before it.
+  // Any other ends this peer's write-off of its sender, and leaves their account cancelled just if
+  // it tells of a write-off, whichever runs it's from and for.
+  claim if succeeds and result == :accepted {
+    not @has_written_off(message.from) and @is_written_off_by(message.from) == message.is_write_off
+  }
+
+  // It sets the account to its total, whatever was lost before it.
   claim if succeeds and result == :accepted and (message.to_run is none or message.to_run == @run) {
     every part: Part {
-      @received_from(message.from, part) == message.total.steps(part)
+      @received_from(message.from, part)
+        == if message.is_write_off { 0 } else { message.total.steps(part) }
     }
   }
 
@@ -224,12 +238,13 @@ pub fn Peer.receive(edit self, message: Message) -> Receipt fails Misaddressed {
     every part: Part { @received_from(message.from, part) == 0 }
   }
 
-  // It ends a write-off. What was sent to its sender is taken back just if that has restarted.
+  // What was sent to its sender is taken back just if that has restarted or written this peer off.
   claim if succeeds and result == :accepted {
     before = (old @links).get(message.from) else Link.new()
     has_restarted = before.latest is some(latest) and latest.run < message.stamp.run
-    not @has_written_off(message.from) and every part: Part {
-      @sent_to(message.from, part) == if has_restarted { 0 } else { before.sent.steps(part) }
+    every part: Part {
+      @sent_to(message.from, part)
+        == if has_restarted or message.is_write_off { 0 } else { before.sent.steps(part) }
     }
   }
 
@@ -249,7 +264,14 @@ pub fn Peer.receive(edit self, message: Message) -> Receipt fails Misaddressed {
     }
   }
 
-  claim if (old self).opinion_in(message) is none { identical(@streak, old @streak) }
+  // News of a write-off unsettles the peer, and nothing else changes the count.
+  claim if succeeds and (old self).learns_of_write_off(message) {
+    @agreements() == 0 and @level() is none
+  }
+
+  claim if (old self).opinion_in(message) is none and not (old self).learns_of_write_off(message) {
+    identical(@streak, old @streak)
+  }
 
   if message.to != @name { fail :other_peer(message.to) }
   if message.to_run is some(run) and run > @run { fail :later_run(run) }
@@ -258,11 +280,15 @@ pub fn Peer.receive(edit self, message: Message) -> Receipt fails Misaddressed {
 
   share = link.share_in(message, @run)
   before = link.balance()
+  knew_of_write_off = link.is_written_off_by_neighbor
   link.accept(message, @run)
   @held = @held.plus(link.balance().minus(before))
 
-  // One of this peer's own shares doesn't say what anyone else estimates.
-  if message.from != @name and @streak.can_judge(share) {
+  // A share in a cancelled account isn't taken in, and one of this peer's own doesn't say what
+  // anyone else estimates.
+  if message.is_write_off {
+    if not knew_of_write_off { @streak = Streak.new() }
+  } else if message.from != @name and @streak.can_judge(share) {
     @streak.observe(share.average(), @held.average(), @options.tolerance)
   }
 
@@ -271,7 +297,8 @@ pub fn Peer.receive(edit self, message: Message) -> Receipt fails Misaddressed {
 
 // Gives up on a neighbor that has gone silent: takes back all that was sent there, gives up all
 // that came from there, and hands it no more. Once all its neighbors have done so, its reading is
-// out of the average. This is undone by the next message from it that's accepted.
+// out of the average. Messages to it say so, and if one arrives, it does the same for this peer.
+// This is undone by the next message from it that's accepted.
 pub fn Peer.write_off(edit self, neighbor: Str) {
   claim @has_written_off(neighbor)
   claim identical(self, Peer { ..old self, held: @held, links: @links, streak: @streak })
@@ -331,7 +358,7 @@ pub spec fn Peer.gained(self, part: Part) -> Int {
   @links.values().sum(link => link.steps_gained(part))
 }
 
-// The running totals for one neighbor. Both are 0 while it's written off.
+// The running totals for one neighbor. Both are 0 while the account is cancelled.
 pub spec fn Peer.sent_to(self, neighbor: Str, part: Part) -> Int {
   if @links.get(neighbor) is some(link) { link.steps_sent(part) } else { 0 }
 }
@@ -342,6 +369,20 @@ pub spec fn Peer.received_from(self, neighbor: Str, part: Part) -> Int {
 
 pub spec fn Peer.has_written_off(self, neighbor: Str) -> Bool {
   @links.get(neighbor) is some(link) and link.is_written_off
+}
+
+// Whether the newest message from the neighbor said that it had this peer written off.
+pub spec fn Peer.is_written_off_by(self, neighbor: Str) -> Bool {
+  @links.get(neighbor) is some(link) and link.is_written_off_by_neighbor
+}
+
+pub spec fn Peer.has_cancelled(self, neighbor: Str) -> Bool {
+  @has_written_off(neighbor) or @is_written_off_by(neighbor)
+}
+
+// Whether the message is new and tells of a write-off, which the last one from its sender didn't.
+pub spec fn Peer.learns_of_write_off(self, message: Message) -> Bool {
+  message.is_write_off and not @has_passed(message) and not @is_written_off_by(message.from)
 }
 
 // The figure that shares have to agree with, and how many in a row have.
@@ -364,7 +405,7 @@ pub spec fn average_of(mass: Mass) -> F64? {
 
 // The share by which a message tells this peer what another one estimates, if it does.
 pub spec fn Peer.opinion_in(self, message: Message) -> Mass? {
-  if message.from == @name or @has_passed(message) { return none }
+  if message.from == @name or message.is_write_off or @has_passed(message) { return none }
   share = (@links.get(message.from) else Link.new()).share_in(message, @run)
   is_empty = share.steps(:value) == 0 and share.steps(:weight) == 0
   if is_empty or is_lost_in_rounding(share, @level()) { none } else { share }
@@ -396,17 +437,27 @@ pub spec fn Peer.is_current(self, message: Message) -> Bool {
   @is_addressed(message, @messages_sent) and @has_whole_total(message)
 }
 
-// Whether the message has this peer's name and run and this sequence, and is for the last run of
-// its recipient that this peer has heard from.
+// Whether the message has this peer's name and run and this sequence, is for the last run of its
+// recipient that this peer has heard from, and says whether this peer has that written off.
 pub spec fn Peer.is_addressed(self, message: Message, sequence: Int) -> Bool {
   message.from == @name
     and message.stamp.run == @run
     and message.stamp.sequence == sequence
     and message.to_run == @latest_from(message.to)?.run
+    and message.is_write_off == @has_written_off(message.to)
 }
 
 pub spec fn Peer.has_whole_total(self, message: Message) -> Bool {
   @links.get(message.to) is some(link) and message.total == link.sent
+}
+
+// Whether this peer's account with the other is open, and has all that the other has ever sent it,
+// even if the other's end is still cancelled.
+pub spec fn Peer.is_up_to_date_with(self, other: Peer) -> Bool {
+  not @has_cancelled(other.name) and every part: Part {
+    @received_from(other.name, part)
+      == if other.links.get(@name) is some(link) { link.sent.steps(part) } else { 0 }
+  }
 }
 
 // The stamp of the newest message that this peer has accepted from a neighbor.
@@ -420,6 +471,7 @@ pub spec fn Peer.has_only_sent_since(self, before: Peer) -> Bool {
   @messages_sent >= before.messages_sent and every neighbor: Text {
     @latest_from(neighbor) == before.latest_from(neighbor)
       and @has_written_off(neighbor) == before.has_written_off(neighbor)
+      and @is_written_off_by(neighbor) == before.is_written_off_by(neighbor)
       and every part: Part {
         @received_from(neighbor, part) == before.received_from(neighbor, part)
       }
@@ -441,7 +493,7 @@ pub spec fn Peer.has_handed_out(self, before: Peer, recipients: [Text], ways: In
 
 // What a neighbor gets when this peer splits what it holds so many ways, rounded toward zero.
 pub spec fn Peer.portion(self, neighbor: Str, ways: Int, part: Part) -> Int {
-  if ways < 1 or @has_written_off(neighbor) { 0 } else { @held.steps(part) / ways }
+  if ways < 1 or @has_cancelled(neighbor) { 0 } else { @held.steps(part) / ways }
 }
 
 // Whether this peer knows of no run of the other but its present one, and the other has seen

@@ -103,8 +103,9 @@ pub fn stale_changes_nothing(
 }
 
 // Whatever has happened to a peer, it's only settled if it has heard more than `settle_after`
-// shares that count since its last write-off, and the latest `settle_after` of those are all within
-// the tolerance of one level, as its own average is. `opinion_in` says which shares count.
+// shares that count since it last made or learned of a write-off, and the latest `settle_after` of
+// those are all within the tolerance of one level, as its own average is. `opinion_in` says which
+// shares count.
 pub fn settles_only_on_agreement(
   name: Str,
   run: Int,
@@ -131,8 +132,15 @@ pub fn settles_only_on_agreement(
       :broadcast(neighbors) => _ = peer.share_among(neighbors)
       :receive(message) => {
         spec opinion = peer.opinion_in(message)
+        spec starts_again = peer.learns_of_write_off(message)
         _ = peer.receive(message) catch _ { continue }
-        spec heard = if opinion is some(share) { heard + [share] } else { heard }
+        spec heard = if starts_again {
+          []
+        } else if opinion is some(share) {
+          heard + [share]
+        } else {
+          heard
+        }
       }
       :write_off(neighbor) => {
         spec heard = if peer.has_written_off(neighbor) { heard } else { [] }
@@ -158,9 +166,9 @@ spec fn latest_agree(shares: [Mass], count: Int, level: F64?, tolerance: F64) ->
 }
 
 // However many of a sender's messages were lost, a new one leaves nothing in transit. That's unless
-// the sender has written the recipient off, or knows only of another run of it.
+// the sender has cancelled their account, or knows only of another run of the recipient.
 pub fn one_message_makes_up_for_all(edit sender: Peer, edit recipient: Peer) {
-  proved require not sender.has_written_off(recipient.name), sender.is_in_step_with(recipient)
+  proved require not sender.has_cancelled(recipient.name), sender.is_in_step_with(recipient)
 
   claim succeeds
   claim every part: Part { in_transit(sender, recipient, part) == 0 }
@@ -178,9 +186,9 @@ pub fn one_message_makes_up_for_all(edit sender: Peer, edit recipient: Peer) {
   _ = recipient.receive(sender.share_with(recipient.name))
 }
 
-// Whether the peer has neither written the other off, nor has a restart of it yet to hear of.
+// Whether the peer has neither cancelled their account, nor has a restart of the other to hear of.
 spec fn has_open_account(peer: Peer, other: Peer) -> Bool {
-  not peer.has_written_off(other.name) and peer.knows_no_other_run_of(other)
+  not peer.has_cancelled(other.name) and peer.knows_no_other_run_of(other)
 }
 
 // The same goes for the last message that share_among has for a neighbor, even if all the others
@@ -191,7 +199,7 @@ pub fn one_of_several_makes_up_for_all(
   neighbors: [Text],
   at: Size,
 ) {
-  proved require not sender.has_written_off(recipient.name), sender.is_in_step_with(recipient)
+  proved require not sender.has_cancelled(recipient.name), sender.is_in_step_with(recipient)
   proved require at < neighbors.size and neighbors[at] == recipient.name
   proved require not neighbors[at + 1..].has(recipient.name)
 
@@ -241,6 +249,7 @@ spec fn is_awaited(message: Message, sender: Peer, recipient: Peer) -> Bool {
   is_from_present_run(message, sender)
     and message.to == recipient.name
     and message.to_run == sender.latest_from(recipient.name)?.run
+    and not message.is_write_off
     and not recipient.has_passed(message)
     and has_open_account(sender, recipient)
     and has_open_account(recipient, sender)

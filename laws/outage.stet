@@ -28,12 +28,24 @@ pub fn one_write_off_empties_link(edit network: Network, deaf: Size, other: Size
   }
 
   network.write_off(deaf, network.peers[other].name)
-  for event in events { happen(edit network, deaf, other, event) }
+  for event in events {
+    invariant network.peers.size == old network.peers.size
+    invariant is_spreading_word(network, deaf, other, (old network.peers)[deaf])
+
+    happen(edit network, deaf, other, event)
+  }
 }
 
 // Passes over an event that's impossible, or that the law leaves out.
 fn happen(edit network: Network, deaf: Size, other: Size, event: Event) {
   proved require deaf < network.peers.size and other < network.peers.size
+
+  claim network.peers.size == old network.peers.size
+  claim every start: Peer {
+    if is_spreading_word(old network, deaf, other, start) {
+      is_spreading_word(network, deaf, other, start)
+    }
+  }
 
   size = network.peers.size
   match event {
@@ -53,6 +65,21 @@ fn happen(edit network: Network, deaf: Size, other: Size, event: Event) {
     }
     else => {}
   }
+}
+
+// Whether the deaf peer has the other written off, each message that it has made for the other
+// since it was at `start` says so, and the other knows if it has accepted one of those.
+spec fn is_spreading_word(network: Network, deaf: Int, other: Int, start: Peer) -> Bool {
+  writer = network.peers.get(deaf) else return false
+  hearer = network.peers.get(other) else return false
+  writer.name == start.name
+    and writer.has_written_off(hearer.name)
+    and (not has_heard_since(hearer, start) or hearer.is_written_off_by(writer.name))
+    and every message in network.sent {
+      if message.from == writer.name and message.to == hearer.name {
+        message.is_write_off or is_at_or_before(message.stamp, start.stamp())
+      }
+    }
 }
 
 // Whether the peer has accepted a message that the sender made after it was as it's given here.

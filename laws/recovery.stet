@@ -24,8 +24,14 @@ pub fn two_rounds_put_everything_right(edit network: Network, routes: [Route]) {
       == network.peers.sum(peer => peer.contributed(part))
   }
 
+  // Each link has healed at both ends, so its next messages hand over shares.
+  claim every route in routes {
+    not network.peers[route.to].has_cancelled(network.peers[route.from].name)
+  }
+
   // The first round ends each write-off, and tells everyone of each restart.
   for done, route in routes {
+    invariant is_clear_apart_from(network.peers, routes)
     invariant every earlier in routes[..done] {
       has_heard(network.peers[earlier.to], network.peers[earlier.from])
     }
@@ -33,9 +39,13 @@ pub fn two_rounds_put_everything_right(edit network: Network, routes: [Route]) {
     pass(edit network, route)
   }
 
-  // The second brings the totals.
+  // The second tells everyone that the write-offs have ended, and brings the totals.
   for done, route in routes {
-    invariant is_clear_apart_from(network.peers, routes[done..])
+    invariant is_clear_apart_from(network.peers, routes)
+    invariant every earlier in routes[..done] {
+      network.peers[earlier.to].is_up_to_date_with(network.peers[earlier.from])
+    }
+
     invariant every any_route in routes {
       has_heard(network.peers[any_route.to], network.peers[any_route.from])
     }
@@ -43,6 +53,9 @@ pub fn two_rounds_put_everything_right(edit network: Network, routes: [Route]) {
     pass(edit network, route)
   }
 
+  prove every route in routes { is_clear(network.peers[route.from], network.peers[route.to]) }
+  prove is_clear_apart_from(network.peers, [])
+  prove is_closed(network.peers)
   prove every part: Part {
     network.peers.sum(peer => peer.held.steps(part))
       == network.peers.sum(peer => peer.contributed(part))
@@ -77,14 +90,23 @@ fn pass(edit network: Network, route: Route) {
   }
 
   claim if has_heard(before[route.from], before[route.to]) {
-    is_clear(network.peers[route.from], network.peers[route.to])
+    network.peers[route.to].is_up_to_date_with(network.peers[route.from])
   }
 
   claim every i in 0..before.size {
     every j in 0..before.size {
       is_disturbed = (i == route.from and j == route.to)
         or (i == route.to and j == route.from and not has_heard(before[i], before[j]))
-      if is_clear(before[i], before[j]) and not is_disturbed {
+      if before[j].is_up_to_date_with(before[i]) and not is_disturbed {
+        network.peers[j].is_up_to_date_with(network.peers[i])
+      }
+    }
+  }
+
+  claim every i in 0..before.size {
+    every j in 0..before.size {
+      is_same_link = (i == route.from and j == route.to) or (i == route.to and j == route.from)
+      if is_clear(before[i], before[j]) and not is_same_link {
         is_clear(network.peers[i], network.peers[j])
       }
     }

@@ -7,13 +7,16 @@ pub data Link {
   sent: Mass,
   received: Mass,
   latest: Stamp?,  // That of the newest message from the neighbor, if one has come.
-  // The totals are kept while the neighbor is written off, since it may turn out to be alive.
-  is_written_off: Bool = false,
+  is_written_off: Bool = false,  // This peer has written the neighbor off.
+  is_written_off_by_neighbor: Bool = false,  // So the neighbor's newest message said.
 }
 
 pub fn Link.new() -> Link {
   Link { sent: Mass.zero(), received: Mass.zero(), latest: none }
 }
+
+// A write-off by either end cancels the account. Its totals are kept, since the link may heal.
+pub fn Link.is_cancelled(self) -> Bool { @is_written_off or @is_written_off_by_neighbor }
 
 // Whether a message with this stamp is later than every one that has come.
 pub fn Link.is_news(self, stamp: Stamp) -> Bool {
@@ -57,20 +60,24 @@ pub fn Link.accept(edit self, message: Message, run: Int) {
   @received = if message.is_for_run(run) { message.total } else { Mass.zero() }
   @latest = message.stamp
   @is_written_off = false
+
+  // This goes for any run of this peer, since a neighbor that can't hear it never learns of a
+  // restart.
+  @is_written_off_by_neighbor = message.is_write_off
 }
 
 // What the peer has gained by this link, which is negative if it has sent more than it received.
 pub fn Link.balance(self) -> Mass {
-  if @is_written_off { Mass.zero() } else { @received.minus(@sent) }
+  if @is_cancelled() { Mass.zero() } else { @received.minus(@sent) }
 }
 
-// What claims count as sent and as received. Nothing counts on a link that's written off.
+// What claims count as sent and as received. Nothing counts in an account that's cancelled.
 pub spec fn Link.steps_sent(self, part: Part) -> Int {
-  if @is_written_off { 0 } else { @sent.steps(part) }
+  if @is_cancelled() { 0 } else { @sent.steps(part) }
 }
 
 pub spec fn Link.steps_received(self, part: Part) -> Int {
-  if @is_written_off { 0 } else { @received.steps(part) }
+  if @is_cancelled() { 0 } else { @received.steps(part) }
 }
 
 pub spec fn Link.steps_gained(self, part: Part) -> Int { @steps_received(part) - @steps_sent(part) }

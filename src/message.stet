@@ -11,6 +11,9 @@ pub data Message {
   to: Text,
   to_run: Int?,  // The recipient's latest run that the sender has heard from, if any.
   total: Mass,
+  // Whether the sender had the recipient written off. This has no default, so that a packet from a
+  // build that can't cancel its end of an account is refused.
+  is_write_off: Bool,
 }
 
 // Puts one sender's messages in order: by its run, and then by their sequence within that run.

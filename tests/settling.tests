@@ -18,7 +18,15 @@ type Listener { peer: Peer, last: Message }
 
 fn Listener.new(take peer: Peer) -> Listener {
   stamp = Stamp { run: 1, sequence: 0 }
-  last = Message { from: "bob", stamp, to: peer.name, to_run: none, total: thousandths(0, 0) }
+  last = Message {
+    from: "bob",
+    stamp,
+    to: peer.name,
+    to_run: none,
+    total: thousandths(0, 0),
+    is_write_off: false,
+  }
+
   Listener { peer, last }
 }
 
