@@ -304,6 +304,82 @@ test "a write-off by one end cancels the account at both, until messages go both
   expect ann == before
 }
 
+test "learning of a write-off unsettles a peer once, and it then settles through other neighbors" {
+  var ann = Peer("ann", 1, 5), bob = Peer("bob", 1, 5), cal = Peer("cal", 1, 5)
+  exchange(edit ann, edit bob, 30)
+  bob.write_off("ann")
+  expect ann.receive(bob.share_with("ann")) == :accepted
+  expect ann.estimate() == :unsettled(5.0)
+
+  for _ in 0..11 {
+    expect ann.estimate() is :unsettled(_)
+    exchange(edit ann, edit cal, 1)
+    expect ann.receive(bob.share_with("ann")) == :accepted
+  }
+
+  expect is_settled_at(ann, 5.0)
+}
+
+test "lost shares that come with word of a write-off don't count against settling" {
+  var ann = Peer("ann", 1, 5), bob = Peer("bob", 1, 90), cal = Peer("cal", 1, 5)
+  bob.write_off("ann")
+  expect ann.receive(bob.share_with("ann")) == :accepted
+  exchange(edit ann, edit cal, 30)
+
+  // Bob hears from Ann, and hands her a share, but has written her off again before she knows.
+  expect bob.receive(ann.share_with("bob")) == :accepted
+  _ = bob.share_with("ann")
+  bob.write_off("ann")
+  expect ann.receive(bob.share_with("ann")) == :accepted
+  expect is_settled_at(ann, 5.0)
+}
+
+test "a message that was overtaken by word of a write-off doesn't open the account again" {
+  var ann = Peer("ann", 1, 10), bob = Peer("bob", 1, 40)
+  straggler = bob.share_with("ann")
+  bob.write_off("ann")
+  expect ann.receive(bob.share_with("ann")) == :accepted
+
+  before = copy ann
+  expect ann.receive(straggler) == :outdated
+  expect ann == before and ann.held == quarters(40, 4)
+}
+
+test "word of a write-off counts, though it's from a new run or meant for an old one" {
+  var ann = Peer("ann", 1, 10), bob = Peer("bob", 1, 40)
+  exchange(edit ann, edit bob, 30)
+  if each(true, false) { ann = Peer("ann", 2, 10) } else { bob = Peer("bob", 2, 40) }
+  _ = ann.share_with("bob")
+  bob.write_off("ann")
+  expect ann.receive(bob.share_with("ann")) == :accepted
+  expect ann.share_among(["bob"]).size == 1
+  expect ann.held == quarters(40, 4) and bob.held == quarters(160, 4)
+}
+
+test "a link heals in two rounds, whoever wrote it off and whether or not their messages cross" {
+  var ann = Peer("ann", 1, 10), bob = Peer("bob", 1, 40)
+  exchange(edit ann, edit bob, 30)
+  (does_ann, does_bob) = each((true, false), (false, true), (true, true))
+  if does_ann { ann.write_off("bob") }
+  if does_bob { bob.write_off("ann") }
+
+  do_messages_cross = each(true, false)
+  for _ in 0..2 {
+    if do_messages_cross {
+      from_ann = ann.share_with("bob")
+      expect ann.receive(bob.share_with("ann")) == :accepted and bob.receive(from_ann) == :accepted
+    } else {
+      exchange(edit ann, edit bob, 1)
+    }
+  }
+
+  expect ann.held.plus(bob.held) == quarters(200, 8)
+  before = (ann.held, bob.held)
+  _ = ann.share_with("bob")
+  _ = bob.share_with("ann")
+  expect ann.held != before.0 and bob.held != before.1
+}
+
 test "peers that wrote each other off come together again" {
   var ann = Peer("ann", 1, 10), bob = Peer("bob", 1, 40)
   exchange(edit ann, edit bob, 30)

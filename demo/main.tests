@@ -108,6 +108,14 @@ test "a link may be down in one direction before anyone has heard anyone" {
   ring.expect_to_settle_on(40.0)
 }
 
+test "a link that's down in one direction doesn't drain a ring of 30" {
+  var ring = Ring(List.filled_by(30, who => five_loads[who % 5]))
+  ring.run(200)
+  ring.cut(0, 1)
+  ring.run(2000)
+  expect_settled_on(40.0, ring.servers)
+}
+
 test "either end of a link that's down in one direction may restart" {
   var ring = settled_ring()
   ring.cut(0, 1)
