@@ -74,10 +74,11 @@ A peer's `name`, `run`, `reading` and `held` can be read. `held` has its value a
 - A peer with too little weight is `:unreliable`. Any other gives its value divided by its weight, unless that's too large for an F64.
 - An estimate is settled just when it's reliable, `settle_after` shares in a row have agreed, and it's still within `tolerance` of the level that they agreed on. A share agrees if it has positive weight, and both its average and the peer's new one are within `tolerance` of that level. The first share, and any that doesn't agree, makes the peer's average the level and starts the count again. A new write-off forgets both, and so does a message that tells of one, unless the last from its sender did too. Four kinds of share count neither way: an empty one, one of the peer's own, one in a message that tells of a write-off, and a sliver that's on the level but for rounding (it has under 2^-16 of a unit of weight, and moving its value and weight by 2^16 steps each could put it there). So whatever happens to a peer, it's never settled unless the last `settle_after` shares that count agree with one figure, and its estimate does too.
 - A message reads back from its bytes as it was written.
+- In the demo, a repeated or outdated message changes nothing in a `Server`, so it doesn't count as hearing from its sender.
 
 The laws about several peers or calls are in [proved.stet](proved.stet), and those about a whole fleet's history are in [laws/](laws).
 
-The proofs are about calls that return, and rely on the claims of the `big` and `bytes` packages. They take `big`'s division to an F64 as it comes. None says that an estimate is near the true average, even a settled one, or covers the demo.
+The proofs are about calls that return, and rely on the claims of the `big` and `bytes` packages. They take `big`'s division to an F64 as it comes. None says that an estimate is near the true average, even a settled one, or covers any more of the demo.
 
 ## What's only tested
 - That estimates converge on the true average and settle: on rings, stars and meshes that lose a third of their messages, and after changed readings, restarts and write-offs.

@@ -30,6 +30,11 @@ fn Server.tick(edit self) -> List<Packet> {
 }
 
 fn Server.hear(edit self, contents: [u8]) {
+  // A repeated or outdated message changes nothing. It's no sign that its sender is still alive.
+  claim if Message.decode(contents) is some(stale) and (old @peer).has_passed(stale) {
+    identical(self, old self)
+  }
+
   message = Message.decode(contents) else {
     Log.line("dropped a packet that isn't a message")
     return

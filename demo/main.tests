@@ -51,6 +51,14 @@ fn Ring.new(loads: [Int]) -> Ring {
 
 fn Ring.cut(edit self, from: Int, to: Int) { @down.add(Route { from, to }) }
 
+// To the others, a server that's cut off altogether is dead.
+fn Ring.kill(edit self, who: Int) {
+  for other in 0..@servers.size {
+    @cut(who, other)
+    @cut(other, who)
+  }
+}
+
 fn Ring.deliver(edit self, packet: Packet) {
   to = packet.to.to_int() else panic("a name is a position")
   with Log = FakeLog.new() { @servers[to].hear(packet.contents) }
@@ -158,6 +166,18 @@ test "a link that was down both ways may come back one direction at a time" {
   ring.down.clear()
   ring.expect_to_settle_on(40.0)
   expect ring.servers[0].would_share_with("1") and ring.servers[1].would_share_with("0")
+}
+
+test "a dead server is written off, though its last packets keep turning up" {
+  var ring = settled_ring()
+  last_packets = ring.servers[4].tick()
+  ring.kill(4)
+  for _ in 0..200 {
+    ring.run(1)
+    for packet in last_packets { ring.deliver(packet) }
+  }
+
+  expect_settled_on(25.0, ring.servers[..4])
 }
 
 type Place = Int where 0 <= it < 5
