@@ -19,7 +19,7 @@
 
 ## Other rules
 - Settled is a local sign: the peer's estimate has held still, and the shares that arrive have agreed with it, for several messages in a row. It takes no bound on the fleet's size, so in a long, thin fleet a settled estimate can be far off.
-- Neighbors don't clear their totals, so a write-off or a restart undoes a link's whole history.
+- Neighbors don't clear their totals, so a write-off or a restart undoes a link's whole history. That brings back readings from long ago if weight has been flowing round the fleet, as it does when peers call `share_with` for each neighbor in turn.
 - The tolerance is taken as given, and is never widened, even if it's finer than an F64 can show.
 - A share is rounded toward zero, and the sender keeps the remainder.
 - A neighbor that's listed twice in `share_among` gets two shares. One whose account is cancelled gets none, and its part stays with the sender.

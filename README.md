@@ -55,11 +55,12 @@ A peer's `name`, `run`, `reading` and `held` can be read. `held` has its value a
 
 ## Running a fleet
 - **Keep sharing with the same few neighbors,** on a timer. Only the next message on a link makes up for a lost one. Every peer has to be reachable from every other, and neighbors chosen at random make a large fleet settle much sooner. In one trial, 20,000 peers with 8 each, losing 30% of their messages, settled within 40 rounds, apart from 0.2% that were short of weight.
+- **Use `share_among` with all of a peer's neighbors,** as the demo does, on links that go both ways. Calling `share_with` for each in turn hands more to the first, so weight flows round the fleet and piles up in the accounts, along with the readings of the time. A write-off or a restart undoes a link's whole history, and so brings those old readings back. In a ring of 20, after 100,000 rounds, no account's net weight was over one unit with `share_among`. With `share_with` it was over 20,000, and a peer could then briefly settle on 98 when every reading was 10. A ring whose links go only one way piles up weight with either call.
 - **Write off a neighbor that stays silent,** or it will soak up the fleet's weight until nobody has an estimate. Its reading leaves the average once all its neighbors have done so, and until then estimates can be well off. Keep sending to it, so that the link heals if it's alive. Count anyone that sends to you as a neighbor, as the demo does. Otherwise a peer that dies, or restarts with other neighbors, leaves the fleet settled on a wrong average for good. A peer keeps a small record of every name that it has dealt with.
 - **A write-off by either end is enough,** so a link may fail in one direction. The end that hears nothing writes the other off, and its messages say so. Once one arrives, the account is cancelled at both ends, and neither hands the other anything. When messages get through both ways again, the link heals within two rounds. Until then it carries nothing either way, so if the other links don't join up the fleet, each part settles on its own average.
 - **Upgrade a fleet together.** Packets now say whether their recipient is written off, and one from a build before that is refused: `Message.decode` returns none.
 - **After a restart, use the same name and a higher `run`.** Nothing needs saving. Noticing a death or a restart takes messages in both directions on a link.
-- **Settled is a local sign.** A peer can't know of a change that hasn't reached it, so in a long, thin fleet it can settle anywhere in the range of the readings: in a ring of 40 with 0 on one side and 100 on the other, some settle on 0 at first. A write-off or a restart undoes a link's whole history, so in a fleet that has run for a long time, a peer can briefly settle on an average from long ago. An unsettled estimate can overshoot the range of the readings just after a change. A peer that has heard from nobody never settles.
+- **Settled is a local sign.** A peer can't know of a change that hasn't reached it, so in a long, thin fleet it can settle anywhere in the range of the readings: in a ring of 40 with 0 on one side and 100 on the other, some settle on 0 at first. An unsettled estimate can overshoot the range of the readings just after a change. A peer that has heard from nobody never settles, so nor does a fleet of one.
 - **Peers are trusted.** A forged or damaged message can make the average anything, so use a transport that checks who sent a packet and that it's intact.
 
 ## What's proved
@@ -83,11 +84,12 @@ The proofs are about calls that return, and rely on the claims of the `big` and 
 ## What's only tested
 - That estimates converge on the true average and settle: on rings, stars and meshes that lose a third of their messages, and after changed readings, restarts and write-offs.
 - That the demo's servers notice a link that's down, in one direction or both, and settle on the average of those that they're still joined to, whichever routes in a ring of five are cut or mended, and whoever restarts.
+- That a death doesn't bring back old readings in a ring of 20 of the demo's servers, and that they write off a dead one whose last packets keep turning up.
 - That rounding doesn't unsettle peers that agree, however unevenly they share, with readings up to a trillion times the tolerance.
 - That two rounds of `share_among` get over write-offs and restarts as those of `share_with` do, in a ring of six and in a mesh of three.
 - That a peer that restarts with the same `run` is put right in the end, and that the demo's servers get over one that restarts with other neighbors.
 - That the defaults are those above.
-- That a packet that's cut short, has bytes added or is in the format from before write-offs were sent is refused, and that the format of a packet stays the same.
+- That a packet is refused if it's cut short, has bytes added or is in the old format, and that the format of a packet stays the same.
 
 ## What's checked at run time
 - That `tolerance` isn't negative, `settle_after` is at least 1, and `min_weight_percent` is from 1 to 100, wherever the compiler can't tell that of a caller's options.

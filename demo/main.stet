@@ -25,6 +25,8 @@ fn Server.tick(edit self) -> List<Packet> {
     if @silences[neighbor] > patience { @peer.write_off(neighbor) }
   }
 
+  // With share_with for each in turn, weight would flow round the fleet and pile up in the
+  // accounts, and a write-off would bring back readings from long ago.
   messages = @peer.share_among(@silences.keys())
   messages.map(message => Packet { to: message.to, contents: message.encode() })
 }

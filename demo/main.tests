@@ -180,6 +180,22 @@ test "a dead server is written off, though its last packets keep turning up" {
   expect_settled_on(25.0, ring.servers[..4])
 }
 
+test "a death doesn't bring back readings from long ago" {
+  var ring = Ring(List.filled(20, 100))
+  ring.run(2000)
+  for edit server in ring.servers { server.peer.set_reading(10) }
+  ring.run(1000)
+
+  ring.kill(0)
+  for _ in 0..200 {
+    ring.run(1)
+    for server in ring.servers[1..] {
+      expect server.peer.estimate() is :settled(figure) | :unsettled(figure)
+        and (figure - 10.0).abs() <= 0.1
+    }
+  }
+}
+
 type Place = Int where 0 <= it < 5
 type Ticks = Int where 0 <= it <= 2 * patience
 
