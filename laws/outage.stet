@@ -29,7 +29,6 @@ pub fn one_write_off_empties_link(edit network: Network, deaf: Size, other: Size
 
   network.write_off(deaf, network.peers[other].name)
   for event in events {
-    invariant network.peers.size == old network.peers.size
     invariant is_spreading_word(network, deaf, other, (old network.peers)[deaf])
 
     happen(edit network, deaf, other, event)

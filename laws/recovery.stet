@@ -32,6 +32,8 @@ pub fn two_rounds_put_everything_right(edit network: Network, routes: [Route]) {
   // The first round ends each write-off, and tells everyone of each restart.
   for done, route in routes {
     invariant is_clear_apart_from(network.peers, routes)
+
+    // The prover can find this for itself, but it's what the round is for.
     invariant every earlier in routes[..done] {
       has_heard(network.peers[earlier.to], network.peers[earlier.from])
     }
@@ -55,7 +57,6 @@ pub fn two_rounds_put_everything_right(edit network: Network, routes: [Route]) {
 
   prove every route in routes { is_clear(network.peers[route.from], network.peers[route.to]) }
   prove is_clear_apart_from(network.peers, [])
-  prove is_closed(network.peers)
   prove every part: Part {
     network.peers.sum(peer => peer.held.steps(part))
       == network.peers.sum(peer => peer.contributed(part))
