@@ -10,7 +10,7 @@
 ## Rules that must always hold
 1. The value and weight that peers hold, plus what's in transit, add up exactly to what was contributed: each peer's latest reading, and one unit of weight each.
 2. A repeated or outdated message changes nothing, whatever it says of a write-off.
-3. A later message makes up for all the earlier ones that were lost, unless their account is cancelled.
+3. A later message makes up for all the earlier ones that were lost, unless its sender has taken those back by a write-off.
 4. A peer that holds too little weight says that it has no reliable estimate.
 5. If readings hold still and messages keep getting through, every peer that holds enough weight comes to the true average, and settles, however unevenly peers share. That needs a tolerance that's above 0 and above a trillionth of the average. A fleet of one has the true average, but never settles.
 6. A peer never calls itself settled without hearing others agree, and stops when it hears one disagree.
