@@ -2,7 +2,7 @@
 // that hears nothing can tell that it's down, so this proves that a write-off by that end is
 // enough.
 
-import ../gossip { Options, Part, Peer, Stamp, is_at_or_before }
+import ../gossip { Options, Part, Peer, is_at_or_before }
 import ./network { Network }
 
 // Anything that can happen in a fleet. Each begins with the position of the peer that it happens
@@ -58,9 +58,9 @@ fn happen(edit network: Network, deaf: Size, other: Size, event: Event) {
       }
     }
     :write_off(who, neighbor) if who < size => network.write_off(who, neighbor)
-    :restart(who, run, reading, options) if who < size and who != deaf => if run
-        > network.peers[who].run {
-      network.restart(who, run, reading, options)
+    :restart(who, run, reading, options) if who < size and who != deaf => {
+      is_higher = run > network.peers[who].run
+      if is_higher { network.restart(who, run, reading, options) }
     }
     else => {}
   }
