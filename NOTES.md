@@ -1,10 +1,9 @@
 # Notes
 
 ## Open questions about the spec
-- **May links that work in only one direction split a fleet?** Today they may. Such a link carries nothing once it's written off, so a ring with two of them settles as two fleets, each on its own average, even if everyone can still reach everyone the other way round. The alternative is to keep using the direction that works, and cancel only the other half of the account.
 - **How little weight is too little?** The caller chooses, as a fraction of the weight that a peer starts with.
 - **What is a reading?** A whole number, in a unit that the caller chooses, since sums of floats aren't exact.
-- **What if a peer dies?** The spec doesn't say, but its neighbors would pour weight into it until nobody had an estimate. So a caller can write off a silent neighbor. Deciding when is the caller's job.
+- **What if a peer dies?** The spec doesn't say, but its neighbors would pour weight into it until nobody had an estimate. So a caller can write off a silent neighbor. A member does that when its patience runs out, and with a bare peer, deciding when is the caller's job.
 - **What if a peer restarts?** Nothing is saved. It starts again under the same name with a higher run number, and its neighbors cancel their accounts with the old run.
 
 ## Rules that must always hold
@@ -16,8 +15,13 @@
 6. A peer never calls itself settled without hearing others agree, and stops when it hears one disagree.
 7. A write-off by either end is enough. Once the end that hears nothing has written the other off, and one later message of its own has arrived, a link that's down in one direction holds none of the fleet's value or weight.
 8. When messages get through both ways again, a link heals within two rounds, with no other call, even if each end had written the other off.
+9. Rules 1 to 8 hold for members as they do for peers, except that a leaver has no estimate and its links don't heal.
+10. A member that has left holds exactly its own reading and one unit of weight, whatever it hears.
+11. Once a member has accepted a farewell, its link with the leaver holds no value or weight, whatever arrives later, until one of them restarts.
+12. A departure doesn't split the fleet. If a leaver's live neighbors all stay, and each accepts a farewell that names it, they're joined without the leaver.
 
 ## Other rules
+- Links that work in only one direction may split a fleet. Such a link carries nothing once it's written off, even if everyone can still reach everyone the other way round.
 - Settled is a local sign: the peer's estimate has held still, and the shares that arrive have agreed with it, for several messages in a row. It takes no bound on the fleet's size, so in a long, thin fleet a settled estimate can be far off.
 - Neighbors don't clear their totals, so a write-off or a restart undoes a link's whole history. That brings back readings from long ago if weight has been flowing round the fleet, as it does when peers call `share_with` for each neighbor in turn.
 - The tolerance is taken as given, and is never widened, even if it's finer than an F64 can show.
@@ -31,3 +35,10 @@
 - A peer that restarts forgets its write-offs, and those that it was told of. So a link that's still down in one direction takes in shares again, until it's written off or the peer is told anew.
 - A peer's weight can be negative for a while after a write-off or a restart. It then has no reliable estimate.
 - A peer that restarts with the same run is ignored by each neighbor until it has sent more messages than it had when that neighbor last heard from it.
+- A member's tick counts one more tick of silence for each neighbor, writes off those that have been silent for longer than the patience, and shares among them all. The sender of any accepted packet but a farewell is a neighbor, with no silence.
+- Adding itself, a present neighbor or a name that it knows has left changes nothing in a member, whether the caller or a farewell does the adding.
+- A leaver's tick has a farewell for each neighbor, silent or live, which names the live ones in order. It counts no silence, but gains and drops neighbors as any member does.
+- A member that accepts a farewell drops the leaver, and sends it nothing more until it accepts an ordinary packet from a higher run. If the farewell names the member, it adds the names on either side of its own, with the last next to the first.
+- The first farewell from each run of a leaver unsettles a member, even if their account was already cancelled. Later ones count neither way.
+- Leaving is final for a run, so an ordinary packet from a run that has said farewell is outdated, however high its sequence.
+- A member refuses a packet that's from its own name. It's never its own neighbor, so it could never write that account off.
