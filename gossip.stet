@@ -14,6 +14,7 @@ must only panic explicitly
 
 import ./src/link { Link }
 import ./src/mass
+import ./src/member
 import ./src/message
 import ./src/streak { Streak }
 
@@ -21,6 +22,14 @@ pub type Mass = mass.Mass
 pub type Part = mass.Part
 pub type Message = message.Message
 pub type Stamp = message.Stamp
+
+// A Member is a Peer that looks after its own neighbors, and is what most programs should use.
+pub type Member = member.Member
+pub type Neighbor = member.Neighbor
+pub type Packet = member.Packet
+pub type Patience = member.Patience
+pub type Refusal = member.Refusal
+pub type Status = member.Status
 
 // When a peer trusts its estimate. These don't affect what it sends, so peers may differ in them.
 pub data Options {
@@ -40,7 +49,7 @@ pub type Percent = Int where 1 <= it <= 100
 // weight, and settled while the peer and the shares that reach it agree.
 pub type Estimate = unreliable | unsettled(F64) | settled(F64)
 
-// One member of the fleet.
+// One server's part in the average. Its caller chooses who to share with, and who to write off.
 pub type Peer {
   pub readonly name: Text,
   pub readonly run: Int,

@@ -1,0 +1,77 @@
+// A small fleet of members, for the tests of joining and leaving.
+
+import gossip { Member, Packet }
+import random
+
+// In a tick every member ticks, and then the packets arrive in an order that the seed chooses.
+// Those on a route that's down, or for a name that isn't running, are lost.
+pub data Fleet {
+  members: Map<Text, Member> = Map(),
+  down: Set<(Text, Text)> = Set(),
+  rng: random.Rng,
+}
+
+pub fn Fleet.start(edit self, name: Str, run: Int, reading: Int, neighbors: [Text]) {
+  @members[name] = Member(name, run, reading, neighbors)
+}
+
+pub fn Fleet.stop(edit self, name: Str) { _ = @members.swap_remove(name) }
+
+// Returns each packet that was made, with its sender.
+pub fn Fleet.run(edit self, ticks: Int) -> ignorable List<(Text, Packet)> {
+  var made = List<(Text, Packet)>()
+  for _ in 0..ticks {
+    var packets = List<(Text, Packet)>()
+    for from, edit member in @members {
+      for packet in member.tick() { packets.push((from, packet)) }
+    }
+
+    @rng.shuffle(edit packets)
+    for (from, packet) in packets {
+      if not @down.has((from, packet.to)) and edit @members.get(packet.to) is some(member) {
+        expect member.hear(packet.contents) == :accepted
+      }
+    }
+
+    made.append(packets)
+  }
+
+  made
+}
+
+pub fn expect_settled_on(average: F64, members: [Member]) {
+  for member in members {
+    expect member.estimate() is :settled(figure) and (figure - average).abs() <= 0.1
+  }
+}
+
+pub fn Fleet.expect_to_settle_on(edit self, average: F64) {
+  @run(200)
+  expect_settled_on(average, @members.values())
+}
+
+// A member's neighbors, as in "elm, fir (silent), yew".
+pub fn listing(member: Member) -> Text {
+  entries = member.neighbors().map(neighbor => match neighbor.status {
+    :live => neighbor.name
+    :silent => "{neighbor.name} (silent)"
+  })
+
+  entries.join(", ")
+}
+
+pub fn Fleet.listed_by(self, name: Str) -> Text { listing(@members[name]) }
+
+pub const names: List<Text> = ["ash", "elm", "fir", "oak", "yew"]
+pub const readings: List<Int> = [10, 20, 30, 40, 100]
+
+fn settled(seed: Int, neighbors_of: fn(Int) -> List<Text>) -> Fleet {
+  var fleet = Fleet { rng: random.new(seed) }
+  for at, name in names { fleet.start(name, 1, readings[at], neighbors_of(at)) }
+  fleet.expect_to_settle_on(40.0)
+  fleet
+}
+
+pub fn row(seed: Int) -> Fleet {
+  settled(seed, at => [at - 1, at + 1].filter_map(beside => names.get(beside)))
+}

@@ -1,0 +1,86 @@
+// How a member finds its neighbors, shares with them and writes them off.
+
+import gossip { Member, Message, Options, Peer }
+import ./fleet { expect_settled_on, listing, row }
+
+test "a newcomer joins a running fleet by naming one member" {
+  var fleet = row(each(1..4))
+  fleet.start("box", 1, 100, ["ash", "box", "ash"])
+  expect fleet.listed_by("box") == "ash"
+  fleet.run(1)
+  expect fleet.listed_by("ash") == "box, elm"
+  fleet.expect_to_settle_on(50.0)
+
+  for_elm = fleet.members["fir"].tick()[0]
+  edit ash = fleet.members["ash"]
+  before = copy ash
+  expect ash.hear("not a packet") fails :unreadable
+  expect ash.hear(for_elm.contents) fails :misaddressed(:other_peer("elm"))
+  expect ash == before
+}
+
+test "a death splits a row, until a member adds a neighbor across the gap" {
+  var fleet = row(each(1..4))
+  fleet.stop("fir")
+  fleet.run(20)
+  expect fleet.listed_by("elm") == "ash, fir"
+  fleet.run(1)
+  expect fleet.listed_by("elm") == "ash, fir (silent)"
+
+  fleet.run(200)
+  expect_settled_on(15.0, [fleet.members["ash"], fleet.members["elm"]])
+  expect_settled_on(70.0, [fleet.members["oak"], fleet.members["yew"]])
+  fleet.members["elm"].add_neighbor("oak")
+  fleet.expect_to_settle_on(42.5)
+}
+
+test "a member's packets are the messages that a peer would send, in order of name" {
+  var member = Member("elm", 7, 10, ["oak", "ash"]), peer = Peer("elm", 7, 10)
+  for _ in 0..2 {
+    expect member.tick().map(packet => (packet.to, packet.contents))
+      == peer.share_among(["ash", "oak"]).map(message => (message.to, message.encode()))
+    expect member.held() == peer.held and member.estimate() == peer.estimate()
+  }
+}
+
+test "a neighbor is written off when the patience runs out, and is live again once it's heard" {
+  patience = each(1, 3)
+  var ash = Member("ash", 1, 10, ["elm"], patience: patience), elm = Member("elm", 1, 20, ["ash"])
+  for _ in 0..patience {
+    expect Message.decode(ash.tick()[0].contents)?.is_write_off == false
+  }
+
+  expect listing(ash) == "elm"
+  expect Message.decode(ash.tick()[0].contents)?.is_write_off == true
+  expect listing(ash) == "elm (silent)"
+
+  expect ash.hear(elm.tick()[0].contents) == :accepted
+  for _ in 0..patience { _ = ash.tick() }
+  expect listing(ash) == "elm"
+}
+
+test "adding itself or a present neighbor changes nothing, even if that one is silent" {
+  var ash = Member("ash", 1, 10, ["elm"])
+  for _ in 0..each(5, 25) { _ = ash.tick() }
+  before = copy ash
+  ash.add_neighbor(each("ash", "elm"))
+  expect ash == before
+}
+
+test "a member's options decide when it's settled" {
+  var ash = Member("ash", 1, 10, [], Options { settle_after: 1 })
+  var elm = Member("elm", 1, 10, ["ash"])
+  for _ in 0..2 { _ = ash.hear(elm.tick()[0].contents) }
+  expect ash.estimate() == :settled(10.0)
+}
+
+test "a packet for a later run, or in the member's own name, is refused and changes nothing" {
+  var elm = Member("elm", 1, 20, []), later_ash = Member("ash", 3, 10, ["elm"])
+  _ = elm.hear(later_ash.tick()[0].contents)
+  var earlier_ash = Peer("ash", 1, 10)
+
+  var ash = Member("ash", 2, 10, [])
+  expect ash.hear(elm.tick()[0].contents) fails :misaddressed(:later_run(3))
+  expect ash.hear(earlier_ash.share_with("ash").encode()) fails :from_own_name
+  expect ash == Member("ash", 2, 10, [])
+}
