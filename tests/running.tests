@@ -84,3 +84,12 @@ test "a packet for a later run, or in the member's own name, is refused and chan
   expect ash.hear(earlier_ash.share_with("ash").encode()) fails :from_own_name
   expect ash == Member("ash", 2, 10, [])
 }
+
+test "a member refuses a packet that's damaged or for another, and is none the worse" {
+  var ash = Member("ash", 1, 10, ["elm"]), elm = Member("elm", 1, 20, ["fir"])
+  packet = elm.tick()[0].contents
+  before = copy ash
+  expect ash.hear(packet) fails :misaddressed(:other_peer("fir"))
+  expect ash.hear(packet[1..]) fails :unreadable
+  expect ash == before
+}
