@@ -1,0 +1,57 @@
+import codec
+import ./mass { Mass }
+import ./message { Stamp }
+
+fn naming(take neighbors: List<Text>) -> Farewell {
+  message = Message {
+    from: "yew",
+    stamp: Stamp { run: 2, sequence: 300 },
+    to: "ash",
+    to_run: 1,
+    total: Mass.zero(),
+    is_write_off: true,
+  }
+
+  Farewell { message, neighbors }
+}
+
+test "a farewell introduces the names on either side, with the last next to the first" {
+  farewell = naming(["ash", "elm", "fir", "oak"])
+  expect farewell.beside("ash") == ["oak", "elm"]
+  expect farewell.beside("elm") == ["ash", "fir"]
+  expect farewell.beside("oak") == ["fir", "ash"]
+  expect farewell.beside("box").is_empty() and naming([]).beside("ash").is_empty()
+  expect naming(["ash"]).beside("ash") == ["ash", "ash"]
+}
+
+test "a farewell reads back, and it and a message are never taken for each other" (
+  message: Message,
+  neighbors: List<Text>,
+) {
+  farewell = Farewell { message: Message { ..message, is_write_off: true }, neighbors }
+  expect Farewell.decode(farewell.encode()) == farewell
+  expect Message.decode(farewell.encode()) is none
+  expect Farewell.decode(message.encode()) is none
+}
+
+test "a farewell that's cut short or has bytes after it is refused" {
+  packet = naming(["ash", "elm"]).encode()
+  for size in 0..packet.size { expect Farewell.decode(packet[..size]) is none }
+  expect Farewell.decode(packet + [0]) is none
+}
+
+const sample_hex =
+  "82162c9fd786610ac60db815ef492d96b2c5436173688207642bd302192c01437965770182949119"
+    + "ce4130413001624361736843656c6d"
+
+// Members of different builds have to read each other's. A round trip can't show that.
+test "a farewell from an earlier build reads back, and is written the same way" {
+  packet = codec.from_hex(sample_hex) else panic("it's hex")
+  expect Farewell.decode(packet) == naming(["ash", "elm"])
+  expect naming(["ash", "elm"]).encode() == packet
+}
+
+test "a farewell that wouldn't cancel the account is refused" {
+  packet = codec.from_hex(sample_hex.replace("413001", "413000")) else panic("it's hex")
+  expect Farewell.decode(packet) is none
+}
