@@ -2,6 +2,7 @@
 // has, so the laws about peers hold for it.
 
 import ../gossip { Estimate, Misaddressed, Options, Peer, Receipt }
+import ./farewell { Farewell }
 import ./mass { Mass }
 import ./message { Message }
 
@@ -12,6 +13,8 @@ pub type Member {
   peer: Peer,
   patience: Patience,
   silences: Map<Text, Size>,  // Each neighbor, and the ticks since it was added or last heard from.
+  leavers: Map<Text, Int>,    // Each name that it knows has left, and the run that said farewell.
+  pub readonly has_left: Bool,
 }
 
 // Bytes to send, and the name of the neighbor to send them to.
@@ -44,7 +47,8 @@ pub fn Member.new(
   options: Options = Options {},
   patience: Patience = 20,
 ) -> Member {
-  var member = Member { peer: Peer(name, run, reading, options), patience, silences: Map() }
+  peer = Peer(name, run, reading, options)
+  var member = Member { peer, patience, silences: Map(), leavers: Map(), has_left: false }
   for neighbor in neighbors { member.add_neighbor(neighbor) }
   member
 }
@@ -59,11 +63,14 @@ pub fn Member.held(self) -> Mass { @peer.held }
 
 pub fn Member.set_reading(edit self, reading: Int) { @peer.set_reading(reading) }
 
-pub fn Member.estimate(self) -> Estimate { @peer.estimate() }
+pub fn Member.estimate(self) -> Estimate {
+  if @has_left { :unreliable } else { @peer.estimate() }
+}
 
-// Adding itself or a present neighbor changes nothing.
+// Adding itself, a present neighbor or a name that it knows has left changes nothing.
 pub fn Member.add_neighbor(edit self, name: Str) {
-  if name != @peer.name and not @silences.has(name) { @silences[name] = 0 }
+  if name == @peer.name or @silences.has(name) or @leavers.has(name) { return }
+  @silences[name] = 0
 }
 
 // Its neighbors, in order of name.
@@ -78,34 +85,83 @@ fn Member.is_silent(self, name: Str) -> Bool {
   @silences.get(name) is some(silence) and silence > @patience
 }
 
+// Takes this member out of the fleet, for the rest of its run. Keep it ticking and hearing for a
+// few ticks more, so that its farewells outlast any losses.
+pub fn Member.leave(edit self) {
+  for name in @silences.keys() { @peer.write_off(name) }
+  @has_left = true
+}
+
 // Call this on a timer, and send the packets. There's one for each neighbor, in order of name.
 pub fn Member.tick(edit self) -> List<Packet> {
-  for _, edit silence in @silences { silence += 1 }
+  if not @has_left {
+    for _, edit silence in @silences { silence += 1 }
+  }
 
   names = @neighbor_names()
   for name in names {
-    if @is_silent(name) { @peer.write_off(name) }
+    if @has_left or @is_silent(name) { @peer.write_off(name) }
   }
 
   // With share_with for each in turn, weight would flow round the fleet and pile up in the
   // accounts, and a write-off would bring back readings from long ago.
   messages = @peer.share_among(names)
-  messages.map(message => Packet { to: message.to, contents: message.encode() })
+  if not @has_left {
+    return messages.map(message => Packet { to: message.to, contents: message.encode() })
+  }
+
+  live = names.filter(name => not @is_silent(name))
+  messages.map(message => Packet {
+    to: message.to,
+    contents: Farewell { message, neighbors: live }.encode(),
+  })
 }
 
 // Call this with the contents of each packet that arrives.
 pub fn Member.hear(edit self, contents: [u8]) -> Receipt fails Refusal {
   // A repeated or outdated message changes nothing. It's no sign that its sender is still alive.
-  claim if Message.decode(contents) is some(stale) and (old @peer).has_passed(stale) {
+  claim if Farewell.decode(contents) is none
+      and Message.decode(contents) is some(stale)
+      and (old @peer).has_passed(stale) {
     identical(self, old self)
   }
 
-  message = Message.decode(contents) else fail :unreadable
+  if Farewell.decode(contents) is some(farewell) { return @hear_farewell(farewell) }
+  @hear_message(Message.decode(contents) else fail :unreadable)
+}
 
+fn Member.hear_message(edit self, message: Message) -> Receipt fails Refusal {
+  // Leaving is final for a run, even if a server starts again without raising its number.
+  if message.to == @peer.name and @leavers.get(message.from) == message.stamp.run {
+    return :outdated
+  }
+
+  if pass_to(edit @peer, message) == :outdated { return :outdated }
+
+  // Accepting a message opens its account, which a leaver has to cancel again.
+  if @has_left { @peer.write_off(message.from) }
+  _ = @leavers.swap_remove(message.from)
+  @silences[message.from] = 0
+  :accepted
+}
+
+fn Member.hear_farewell(edit self, farewell: Farewell) -> Receipt fails Refusal {
+  message = farewell.message
+  if pass_to(edit @peer, message) == :outdated { return :outdated }
+
+  // The message has cancelled the account. A write-off unsettles the peer too, which the message
+  // doesn't if the leaver had already told of one.
+  is_first = @leavers.get(message.from) != message.stamp.run
+  if is_first { @peer.write_off(message.from) }
+  @leavers[message.from] = message.stamp.run
+  _ = @silences.swap_remove(message.from)
+
+  for name in farewell.beside(@peer.name) { @add_neighbor(name) }
+  :accepted
+}
+
+fn pass_to(edit peer: Peer, message: Message) -> Receipt fails Refusal {
   // A member isn't its own neighbor, so nothing would ever write this account off.
-  if message.from == @peer.name and message.to == @peer.name { fail :from_own_name }
-
-  receipt = @peer.receive(message) catch reason { fail :misaddressed(reason) }
-  if receipt == :accepted { @silences[message.from] = 0 }
-  receipt
+  if message.from == peer.name and message.to == peer.name { fail :from_own_name }
+  peer.receive(message) catch reason { fail :misaddressed(reason) }
 }

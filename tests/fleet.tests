@@ -1,6 +1,6 @@
 // A small fleet of members, for the tests of joining and leaving.
 
-import gossip { Member, Packet }
+import gossip { Mass, Member, Packet }
 import random
 
 // In a tick every member ticks, and then the packets arrive in an order that the seed chooses.
@@ -8,6 +8,7 @@ import random
 pub data Fleet {
   members: Map<Text, Member> = Map(),
   down: Set<(Text, Text)> = Set(),
+  made: List<(Text, Packet)> = [],  // Every packet so far, with its sender.
   rng: random.Rng,
 }
 
@@ -17,9 +18,7 @@ pub fn Fleet.start(edit self, name: Str, run: Int, reading: Int, neighbors: [Tex
 
 pub fn Fleet.stop(edit self, name: Str) { _ = @members.swap_remove(name) }
 
-// Returns each packet that was made, with its sender.
-pub fn Fleet.run(edit self, ticks: Int) -> ignorable List<(Text, Packet)> {
-  var made = List<(Text, Packet)>()
+pub fn Fleet.run(edit self, ticks: Int) {
   for _ in 0..ticks {
     var packets = List<(Text, Packet)>()
     for from, edit member in @members {
@@ -33,10 +32,12 @@ pub fn Fleet.run(edit self, ticks: Int) -> ignorable List<(Text, Packet)> {
       }
     }
 
-    made.append(packets)
+    @made.append(packets)
   }
+}
 
-  made
+pub fn Fleet.made_by(self, name: Str) -> List<Packet> {
+  @made.filter(((from, _)) => from == name).map(((_, packet)) => packet)
 }
 
 pub fn expect_settled_on(average: F64, members: [Member]) {
@@ -48,6 +49,10 @@ pub fn expect_settled_on(average: F64, members: [Member]) {
 pub fn Fleet.expect_to_settle_on(edit self, average: F64) {
   @run(200)
   expect_settled_on(average, @members.values())
+}
+
+pub fn holds_only_its_own(member: Member) -> Bool {
+  member.held() == Mass.contributed(member.reading())
 }
 
 // A member's neighbors, as in "elm, fir (silent), yew".
@@ -74,4 +79,8 @@ fn settled(seed: Int, neighbors_of: fn(Int) -> List<Text>) -> Fleet {
 
 pub fn row(seed: Int) -> Fleet {
   settled(seed, at => [at - 1, at + 1].filter_map(beside => names.get(beside)))
+}
+
+pub fn star(seed: Int) -> Fleet {
+  settled(seed, at => if names[at] == "yew" { copy names[..4] } else { ["yew"] })
 }

@@ -1,0 +1,148 @@
+// What a departure does to the leaver, and to the fleet that it leaves.
+
+import gossip { Member, Message, Packet, Peer }
+import random
+import ./fleet { Fleet, expect_settled_on, holds_only_its_own, names, readings, row, star }
+
+// These members leave together, and stop after so many ticks.
+fn Fleet.retire(edit self, leavers: [Text], ticks: Int) {
+  for name in leavers { @members[name].leave() }
+  @run(ticks)
+  for name in leavers { @stop(name) }
+}
+
+test "when the hub of a star leaves, one farewell each puts the others in a ring" {
+  var fleet = star(each(1..4))
+  fleet.members["yew"].leave()
+  fleet.run(1)
+  yew = fleet.members["yew"]
+  expect yew.estimate() == :unreliable and yew.reading() == 100 and holds_only_its_own(yew)
+
+  fleet.stop("yew")
+  for _, member in fleet.members {
+    expect holds_only_its_own(member) and member.estimate() is :unsettled(_)
+  }
+
+  for name in ["ash", "fir"] { expect fleet.listed_by(name) == "elm, oak" }
+  for name in ["elm", "oak"] { expect fleet.listed_by(name) == "ash, fir" }
+
+  fleet.made.clear()
+  fleet.expect_to_settle_on(25.0)
+  expect fleet.made.all(((_, packet)) => packet.to != "yew")
+}
+
+test "a name that has left comes back only with a higher run" {
+  var fleet = star(each(1..4))
+  fleet.members["yew"].leave()
+  fleet.run(1)
+  fleet.stop("yew")
+  fleet.expect_to_settle_on(25.0)
+
+  from_yew = fleet.made_by("yew")
+  expect from_yew.size == 4 * 201
+  for packet in from_yew {
+    edit member = fleet.members[packet.to]
+    before = copy member
+    expect member.hear(packet.contents) == :outdated
+    expect member == before
+  }
+
+  fleet.members["ash"].add_neighbor("yew")
+  expect fleet.listed_by("ash") == "elm, oak"
+
+  fleet.start("yew", 2, 50, ["ash"])
+  fleet.expect_to_settle_on(30.0)
+  farewell = from_yew.last_where(packet => packet.to == "ash") else panic("ash was a neighbor")
+  expect fleet.members["ash"].hear(farewell.contents) == :outdated
+  expect fleet.listed_by("ash") == "elm, oak, yew"
+}
+
+test "members that leave together pass on each other's introductions" {
+  var fleet = row(each(1..20))
+  fleet.retire(["elm", "fir", "oak"], 5)
+  expect fleet.listed_by("ash") == "yew" and fleet.listed_by("yew") == "ash"
+  fleet.expect_to_settle_on(55.0)
+  expect fleet.listed_by("ash") == "yew" and fleet.listed_by("yew") == "ash"
+}
+
+test "to a neighbor that gets no farewell, a leaver has died" {
+  var fleet = row(each(1..4))
+  fleet.down.add(("fir", "oak"))
+  fleet.retire(["fir"], 5)
+  fleet.expect_to_settle_on(42.5)
+  expect fleet.listed_by("elm") == "ash, oak"
+  expect fleet.listed_by("oak") == "elm, fir (silent), yew"
+}
+
+test "a leaver introduces a newcomer that knows nobody else" {
+  var fleet = star(each(1..4))
+  fleet.members["yew"].leave()
+  fleet.run(1)
+  fleet.start("box", 1, 50, ["yew"])
+  fleet.run(5)
+  expect holds_only_its_own(fleet.members["yew"])
+  fleet.stop("yew")
+  expect fleet.listed_by("box") == "ash, elm" and fleet.listed_by("ash") == "box, elm, oak"
+  fleet.expect_to_settle_on(30.0)
+}
+
+// A server from before there were members, which uses a Peer directly.
+type Server { peer: Peer, silences: Map<Text, Int> }
+
+fn Server.tick(edit self) -> List<Packet> {
+  for neighbor in @silences.keys() {
+    @silences.increment(neighbor)
+    if @silences[neighbor] > 20 { @peer.write_off(neighbor) }
+  }
+
+  messages = @peer.share_among(@silences.keys())
+  messages.map(message => Packet { to: message.to, contents: message.encode() })
+}
+
+fn Server.hear(edit self, contents: [u8]) {
+  message = Message.decode(contents) else return
+  if @peer.receive(message) == :accepted { @silences[message.from] = 0 }
+}
+
+type MixedFleet { members: Map<Text, Member>, servers: Map<Text, Server>, rng: random.Rng }
+
+fn MixedFleet.run(edit self, ticks: Int) {
+  for _ in 0..ticks {
+    var packets = List<Packet>()
+    for _, edit member in @members { packets.append(member.tick()) }
+    for _, edit server in @servers { packets.append(server.tick()) }
+
+    @rng.shuffle(edit packets)
+    for packet in packets {
+      if edit @members.get(packet.to) is some(member) { _ = member.hear(packet.contents) }
+      if edit @servers.get(packet.to) is some(server) { server.hear(packet.contents) }
+    }
+  }
+}
+
+fn MixedFleet.expect_to_settle_on(edit self, average: F64) {
+  @run(200)
+  expect_settled_on(average, @members.values())
+  for _, server in @servers {
+    expect server.peer.estimate() is :settled(figure) and (figure - average).abs() <= 0.1
+  }
+}
+
+test "members share a ring with peers that are used directly, and one can leave it" {
+  var fleet = MixedFleet { members: Map(), servers: Map(), rng: random.new(each(1..4)) }
+  for at, name in names {
+    neighbors = [names[(at + 1) % 5], names[(at + 4) % 5]]
+    if name is "ash" | "fir" {
+      silences = Map.of(neighbors, neighbor => (neighbor, 0))
+      fleet.servers[name] = Server { peer: Peer(name, 1, readings[at]), silences }
+    } else {
+      fleet.members[name] = Member(name, 1, readings[at], neighbors)
+    }
+  }
+
+  fleet.expect_to_settle_on(40.0)
+  fleet.members["yew"].leave()
+  fleet.run(5)
+  _ = fleet.members.swap_remove("yew")
+  fleet.expect_to_settle_on(25.0)
+}
