@@ -88,6 +88,7 @@ fn Member.is_silent(self, name: Str) -> Bool {
 // Takes this member out of the fleet, for the rest of its run. Keep it ticking and hearing for a
 // few ticks more, so that its farewells outlast any losses.
 pub fn Member.leave(edit self) {
+  if @has_left { return }
   for name in @silences.keys() { @peer.write_off(name) }
   @has_left = true
 }

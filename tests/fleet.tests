@@ -8,6 +8,7 @@ import random
 pub data Fleet {
   members: Map<Text, Member> = Map(),
   down: Set<(Text, Text)> = Set(),
+  loss: F64 = 0.0,                  // The chance that any other packet is lost.
   made: List<(Text, Packet)> = [],  // Every packet so far, with its sender.
   rng: random.Rng,
 }
@@ -27,7 +28,8 @@ pub fn Fleet.run(edit self, ticks: Int) {
 
     @rng.shuffle(edit packets)
     for (from, packet) in packets {
-      if not @down.has((from, packet.to)) and edit @members.get(packet.to) is some(member) {
+      is_lost = @down.has((from, packet.to)) or @rng.chance(@loss)
+      if not is_lost and edit @members.get(packet.to) is some(member) {
         expect member.hear(packet.contents) == :accepted
       }
     }
