@@ -1,5 +1,5 @@
 // Five servers in a ring work out their average load, over a pretend network that loses, repeats
-// and reorders packets. Along the way one gets busy, and one dies and comes back.
+// and reorders packets. Along the way one gets busy, one dies and comes back, and two leave.
 //
 // A real program would have one Member. It would call `tick` on a timer and send the packets, and
 // call `hear` with each packet that arrives.
@@ -16,22 +16,30 @@ fn Fleet.start(edit self, place: Size, run: Int, load: Int) {
   @servers[names[place]] = Member(names[place], run, load, neighbors)
 }
 
-fn Fleet.run(edit self, ticks: Int, title: Str) {
-  for _ in 0..ticks {
-    for _, edit server in @servers { @in_flight.append(server.tick()) }
+fn Fleet.tick(edit self) {
+  for _, edit server in @servers { @in_flight.append(server.tick()) }
 
-    var packets = replace(edit @in_flight, [])
-    @rng.shuffle(edit packets)
-    for packet in packets {
-      is_lost = @rng.chance(0.3)
-      if not is_lost and edit @servers.get(packet.to) is some(server) {
-        _ = server.hear(packet.contents) catch e { Log.line("dropped a packet: {e}") }
-      }
-
-      if @rng.chance(0.2) { @in_flight.push(packet) }
+  var packets = replace(edit @in_flight, [])
+  @rng.shuffle(edit packets)
+  for packet in packets {
+    is_lost = @rng.chance(0.3)
+    if not is_lost and edit @servers.get(packet.to) is some(server) {
+      _ = server.hear(packet.contents) catch e { Log.line("dropped a packet: {e}") }
     }
-  }
 
+    if @rng.chance(0.2) { @in_flight.push(packet) }
+  }
+}
+
+// A leaver goes on for a few ticks, so that its farewells outlast the losses.
+fn Fleet.retire(edit self, name: Str) {
+  @servers[name].leave()
+  for _ in 0..10 { @tick() }
+  _ = @servers.swap_remove(name)
+}
+
+fn Fleet.run(edit self, ticks: Int, title: Str) {
+  for _ in 0..ticks { @tick() }
   @report("{title}, after {ticks} ticks")
 }
 
@@ -63,4 +71,8 @@ fn main() {
 
   fleet.start(4, 2, 5)
   fleet.run(60, "With yew restarted")
+
+  // Had these two died, oak would be cut off from the rest.
+  for name in ["fir", "yew"] { fleet.retire(name) }
+  fleet.run(60, "With fir and yew retired")
 }
