@@ -389,6 +389,11 @@ pub spec fn Peer.has_cancelled(self, neighbor: Str) -> Bool {
   @has_written_off(neighbor) or @is_written_off_by(neighbor)
 }
 
+// Whether anything may count as sent to the neighbor or received from it.
+pub spec fn Peer.is_dealing_with(self, neighbor: Str) -> Bool {
+  @links.has(neighbor) and not @has_cancelled(neighbor)
+}
+
 // Whether the message is new and tells of a write-off, which the last one from its sender didn't.
 pub spec fn Peer.learns_of_write_off(self, message: Message) -> Bool {
   message.is_write_off and not @has_passed(message) and not @is_written_off_by(message.from)
@@ -549,4 +554,11 @@ pub proof fn Peer.gains_add_up(self, fleet: [Peer], part: Part) {
     entry => entry.value.steps_gained(part),
     other => @received_from(other.name, part) - @sent_to(other.name, part),
   )
+}
+
+// A peer that deals with nobody holds just what it contributed.
+pub proof fn Peer.gains_nothing_alone(self) {
+  require every neighbor: Text { not @is_dealing_with(neighbor) }
+
+  claim every part: Part { @gained(part) == 0 }
 }

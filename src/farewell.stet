@@ -9,10 +9,10 @@ pub data Farewell { message: Message, neighbors: List<Text> } where message.is_w
 
 // The names just before and just after this one, with the last next to the first. That puts the
 // leaver's neighbors in a ring, and gives none of them more than two new ones.
-pub fn Farewell.beside(self, name: Str) -> List<Text> {
-  at = @neighbors.find(name) else return []
+pub fn Farewell.beside(self, name: Str) -> (Text, Text)? {
+  at = try @neighbors.find(name)
   last = @neighbors.size - 1
-  [@neighbors[if at == 0 { last } else { at - 1 }], @neighbors[if at == last { 0 } else { at + 1 }]]
+  (@neighbors[if at == 0 { last } else { at - 1 }], @neighbors[if at == last { 0 } else { at + 1 }])
 }
 
 pub Farewell is Bytes

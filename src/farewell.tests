@@ -17,11 +17,11 @@ fn naming(take neighbors: List<Text>) -> Farewell {
 
 test "a farewell introduces the names on either side, with the last next to the first" {
   farewell = naming(["ash", "elm", "fir", "oak"])
-  expect farewell.beside("ash") == ["oak", "elm"]
-  expect farewell.beside("elm") == ["ash", "fir"]
-  expect farewell.beside("oak") == ["fir", "ash"]
-  expect farewell.beside("box").is_empty() and naming([]).beside("ash").is_empty()
-  expect naming(["ash"]).beside("ash") == ["ash", "ash"]
+  expect farewell.beside("ash") == ("oak", "elm")
+  expect farewell.beside("elm") == ("ash", "fir")
+  expect farewell.beside("oak") == ("fir", "ash")
+  expect farewell.beside("box") is none and naming([]).beside("ash") is none
+  expect naming(["ash"]).beside("ash") == ("ash", "ash")
 }
 
 test "a farewell reads back, and it and a message are never taken for each other" (

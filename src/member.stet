@@ -3,7 +3,7 @@
 
 import ../gossip { Estimate, Misaddressed, Options, Peer, Receipt }
 import ./farewell { Farewell }
-import ./mass { Mass }
+import ./mass { Mass, Part }
 import ./message { Message }
 
 // How many ticks a neighbor may be silent before it's written off.
@@ -16,6 +16,20 @@ pub type Member {
   leavers: Map<Text, Int>,    // Each name that it knows has left, and the run that said farewell.
   pub readonly has_left: Bool,
 }
+  claim not @silences.has(@peer.name)
+  // Only a live neighbor can have any of its value or weight, and nobody can once it has left.
+  claim every name: Text {
+    if @peer.is_dealing_with(name) { not @has_left and @is_live(name) }
+  }
+  // A leaver is no neighbor, and no later run of it has been heard from.
+  claim every name, run in @leavers {
+    not @silences.has(name) and @peer.latest_from(name)?.run == run
+  }
+  // Only leave changes whether it has left, and nothing changes its name, run or patience.
+  claim every method except [leave] { @has_left == old @has_left }
+  claim every method {
+    @peer.name == old @peer.name and @peer.run == old @peer.run and @patience == old @patience
+  }
 
 // Bytes to send, and the name of the neighbor to send them to.
 pub data Packet { to: Text, contents: List<u8> }
@@ -59,27 +73,66 @@ pub fn Member.run(self) -> Int { @peer.run }
 
 pub fn Member.reading(self) -> Int { @peer.reading }
 
-pub fn Member.held(self) -> Mass { @peer.held }
+pub fn Member.held(self) -> Mass {
+  // A leaver holds exactly its own reading, and one unit of weight.
+  claim if @has_left {
+    every part: Part { result.steps(part) == @peer.contributed(part) }
+  }
+
+  proof if @has_left { @peer.gains_nothing_alone() }
+  @peer.held
+}
 
 pub fn Member.set_reading(edit self, reading: Int) { @peer.set_reading(reading) }
 
 pub fn Member.estimate(self) -> Estimate {
+  claim identical(result, if @has_left { :unreliable } else { @peer.estimate() })
+
   if @has_left { :unreliable } else { @peer.estimate() }
 }
 
 // Adding itself, a present neighbor or a name that it knows has left changes nothing.
 pub fn Member.add_neighbor(edit self, name: Str) {
+  claim if name == @peer.name or (old self).lists(name) or (old self).knows_left(name) {
+    identical(self, old self)
+  } else {
+    @silences.get(name) == 0
+  }
+
+  claim identical(self, Member { ..old self, silences: @silences })
+  claim every other: Text {
+    other == name or @silences.get(other) == (old @silences).get(other)
+  }
+
   if name == @peer.name or @silences.has(name) or @leavers.has(name) { return }
   @silences[name] = 0
 }
 
 // Its neighbors, in order of name.
 pub fn Member.neighbors(self) -> List<Neighbor> {
+  claim is_in_order(result.map(neighbor => neighbor.name))
+  claim every name: Text {
+    result.any(neighbor => neighbor.name == name) == @lists(name)
+  }
+
+  claim every neighbor in result { (neighbor.status == :live) == @is_live(neighbor.name) }
+
   @neighbor_names()
     .map(name => Neighbor { name, status: if @is_silent(name) { :silent } else { :live } })
 }
 
-fn Member.neighbor_names(self) -> List<Text> { @silences.keys().sorted() }
+fn Member.neighbor_names(self) -> List<Text> {
+  claim is_in_order(result)
+  claim every name: Text { result.has(name) == @lists(name) }
+
+  @silences.keys().sorted()
+}
+
+fn Member.live_names(self) -> List<Text> {
+  claim @has_live_neighbors(result)
+
+  @silences.keys().filter(name => not @is_silent(name)).sorted()
+}
 
 fn Member.is_silent(self, name: Str) -> Bool {
   @silences.get(name) is some(silence) and silence > @patience
@@ -88,6 +141,10 @@ fn Member.is_silent(self, name: Str) -> Bool {
 // Takes this member out of the fleet, for the rest of its run. Keep it ticking and hearing for a
 // few ticks more, so that its farewells outlast any losses.
 pub fn Member.leave(edit self) {
+  claim @has_left and identical(self, Member { ..old self, peer: @peer, has_left: true })
+  claim @peer.reading == old @peer.reading
+  claim if old @has_left { identical(self, old self) }
+
   if @has_left { return }
   for name in @silences.keys() { @peer.write_off(name) }
   @has_left = true
@@ -95,36 +152,73 @@ pub fn Member.leave(edit self) {
 
 // Call this on a timer, and send the packets. There's one for each neighbor, in order of name.
 pub fn Member.tick(edit self) -> List<Packet> {
-  if not @has_left {
-    for _, edit silence in @silences { silence += 1 }
+  claim identical(@leavers, old @leavers) and @peer.reading == old @peer.reading
+  claim @has_counted_since(old self)
+  claim every name: Text { result.any(packet => packet.to == name) == @lists(name) }
+
+  // A leaver's packets are farewells that name its live neighbors, and any other's are messages.
+  claim if @has_left {
+    every packet in result {
+      if Farewell.decode(packet.contents) returns decoded {
+        decoded is some(farewell)
+          and @is_own(farewell.message, packet.to)
+          and @has_live_neighbors(farewell.neighbors)
+      }
+    }
+  } else {
+    every packet in result {
+      if Message.decode(packet.contents) returns decoded {
+        decoded is some(message)
+          and @is_own(message, packet.to)
+          and if not @is_live(packet.to) { message.is_write_off }
+      }
+    }
   }
 
-  names = @neighbor_names()
-  for name in names {
-    if @has_left or @is_silent(name) { @peer.write_off(name) }
-  }
+  @count_silences()
 
   // With share_with for each in turn, weight would flow round the fleet and pile up in the
   // accounts, and a write-off would bring back readings from long ago.
-  messages = @peer.share_among(names)
+  messages = @peer.share_among(@neighbor_names())
   if not @has_left {
     return messages.map(message => Packet { to: message.to, contents: message.encode() })
   }
 
-  live = names.filter(name => not @is_silent(name))
+  live = @live_names()
   messages.map(message => Packet {
     to: message.to,
-    contents: Farewell { message, neighbors: live }.encode(),
+    contents: Farewell { message, neighbors: copy live }.encode(),
   })
+}
+
+// Counts one tick, and writes off those that are silent. A leaver counts none, and writes off all.
+fn Member.count_silences(edit self) {
+  claim identical(@leavers, old @leavers) and @peer.reading == old @peer.reading
+  claim @has_counted_since(old self)
+  claim every name, silence in @silences {
+    if @has_left or silence > @patience { @peer.has_written_off(name) }
+  }
+
+  for name, edit silence in @silences {
+    if not @has_left { silence += 1 }
+    if @has_left or silence > @patience { @peer.write_off(name) }
+  }
 }
 
 // Call this with the contents of each packet that arrives.
 pub fn Member.hear(edit self, contents: [u8]) -> Receipt fails Refusal {
-  // A repeated or outdated message changes nothing. It's no sign that its sender is still alive.
-  claim if Farewell.decode(contents) is none
-      and Message.decode(contents) is some(stale)
-      and (old @peer).has_passed(stale) {
-    identical(self, old self)
+  // A packet that's refused, repeated or outdated changes nothing. It's no sign that its sender is
+  // still alive.
+  claim if fails or result == :outdated { identical(self, old self) }
+  claim if Farewell.decode(contents) is some(heard) {
+    (succeeds and result == :accepted) == (old self).is_news(heard.message)
+      and if succeeds and result == :accepted { @has_taken_farewell(old self, heard) }
+  } else if Message.decode(contents) is some(heard) {
+    (succeeds and result == :accepted)
+        == ((old self).is_news(heard) and (old self).left_in(heard.from) != heard.stamp.run)
+      and if succeeds and result == :accepted { @has_taken_message(old self, heard) }
+  } else {
+    fails
   }
 
   if Farewell.decode(contents) is some(farewell) { return @hear_farewell(farewell) }
@@ -157,7 +251,11 @@ fn Member.hear_farewell(edit self, farewell: Farewell) -> Receipt fails Refusal 
   @leavers[message.from] = message.stamp.run
   _ = @silences.swap_remove(message.from)
 
-  for name in farewell.beside(@peer.name) { @add_neighbor(name) }
+  if farewell.beside(@peer.name) is some((before, after)) {
+    @add_neighbor(before)
+    @add_neighbor(after)
+  }
+
   :accepted
 }
 
@@ -165,4 +263,97 @@ fn pass_to(edit peer: Peer, message: Message) -> Receipt fails Refusal {
   // A member isn't its own neighbor, so nothing would ever write this account off.
   if message.from == peer.name and message.to == peer.name { fail :from_own_name }
   peer.receive(message) catch reason { fail :misaddressed(reason) }
+}
+
+// The claims are written in terms of these definitions, which are never compiled.
+
+pub spec fn Member.as_peer(self) -> Peer { @peer }
+
+pub spec fn Member.lists(self, name: Str) -> Bool { @silences.has(name) }
+
+pub spec fn Member.is_live(self, name: Str) -> Bool {
+  @silences.get(name) is some(silence) and silence <= @patience
+}
+
+pub spec fn Member.knows_left(self, name: Str) -> Bool { @leavers.has(name) }
+
+// The run in which it knows that a name has left.
+pub spec fn Member.left_in(self, name: Str) -> Int? { @leavers.get(name) }
+
+pub spec fn is_in_order(names: [Text]) -> Bool {
+  every i in 0..names.size {
+    every j in 0..i { names[j] < names[i] }
+  }
+}
+
+// Whether these are all its live neighbors, in order of name.
+pub spec fn Member.has_live_neighbors(self, names: [Text]) -> Bool {
+  is_in_order(names) and every name: Text { names.has(name) == @is_live(name) }
+}
+
+// Whether it has the same neighbors, each silent for one more tick, unless it has left.
+spec fn Member.has_counted_since(self, before: Member) -> Bool {
+  every name: Text {
+    if before.silences.get(name) is some(silence) {
+      @silences.get(name) is some(now) and now == silence + if @has_left { 0 } else { 1 }
+    } else {
+      not @lists(name)
+    }
+  }
+}
+
+// Whether the message is from this member's run to that neighbor, with all that it has sent there.
+spec fn Member.is_own(self, message: Message, to: Str) -> Bool {
+  message.to == to
+    and @peer.is_addressed(message, message.stamp.sequence)
+    and @peer.has_whole_total(message)
+}
+
+// Whether the message is for this member, from another, and later than all that came from there.
+pub spec fn Member.is_news(self, message: Message) -> Bool {
+  message.to == @peer.name
+    and message.from != @peer.name
+    and (if message.to_run is some(run) { run <= @peer.run })
+    and not @peer.has_passed(message)
+}
+
+// Whether the sender is now a neighbor with no silence, the total counts as it would for a peer,
+// and nobody else's standing has changed.
+spec fn Member.has_taken_message(self, before: Member, message: Message) -> Bool {
+  @peer.latest_from(message.from) == message.stamp
+    and @silences.get(message.from) == 0
+    and (every part: Part {
+      counts = not @has_left and not message.is_write_off and message.is_for_run(@peer.run)
+      @peer.received_from(message.from, part) == if counts { message.total.steps(part) } else { 0 }
+    })
+    and every other: Text {
+      other == message.from
+        or (@silences.get(other) == before.silences.get(other)
+          and @left_in(other) == before.left_in(other))
+    }
+}
+
+// Whether the leaver is dropped, the member is unsettled if that's new, and it has gained the
+// neighbors that the farewell introduces and no others.
+spec fn Member.has_taken_farewell(self, before: Member, farewell: Farewell) -> Bool {
+  message = farewell.message
+  @peer.latest_from(message.from) == message.stamp
+    and @left_in(message.from) == message.stamp.run
+    and (if before.left_in(message.from) != message.stamp.run { @peer.agreements() == 0 })
+    and every other: Text {
+      is_new = is_beside(farewell.neighbors, @peer.name, other)
+        and other != @peer.name
+        and not before.lists(other)
+        and not before.knows_left(other)
+      other == message.from
+        or (@silences.get(other) == (if is_new { some(0) } else { before.silences.get(other) })
+          and @left_in(other) == before.left_in(other))
+    }
+}
+
+// Whether `other` is just before or just after `name` in the list, with the last next to the first.
+pub spec fn is_beside(names: [Text], name: Str, other: Str) -> Bool {
+  names.find(name) is some(at)
+    and (other == names[(at + names.size - 1) % names.size]
+      or other == names[(at + 1) % names.size])
 }
