@@ -1,7 +1,7 @@
 // A peer that looks after its own neighbors. It reaches its Peer only by the calls that any user
 // has, so the laws about peers hold for it.
 
-import ../gossip { Estimate, Misaddressed, Options, Peer, Receipt }
+import ../gossip { Estimate, Misaddressed, Options, Peer, Receipt, is_at_or_before }
 import ./farewell { Farewell }
 import ./mass { Mass, Part }
 import ./message { Message }
@@ -24,6 +24,14 @@ pub type Member {
   // A leaver is no neighbor, and no later run of it has been heard from.
   claim every name, run in @leavers {
     not @silences.has(name) and @peer.latest_from(name)?.run == run
+  }
+  // It forgets no packet that it has accepted.
+  claim every method {
+    every name: Text {
+      if (old @peer).latest_from(name) is some(earlier) {
+        @peer.latest_from(name) is some(latest) and is_at_or_before(earlier, latest)
+      }
+    }
   }
   // Only leave changes whether it has left, and nothing changes its name, run or patience.
   claim every method except [leave] { @has_left == old @has_left }

@@ -1,0 +1,210 @@
+// A departure mustn't leave any of the fleet's value or weight with the leaver, or split the fleet.
+
+import ../gossip { Member, Part }
+import ../src/farewell { Farewell }
+import ../src/member { is_beside, is_in_order }
+import ../src/message { Message }
+
+// Anything that a program can do to a member. The bytes that it hears may even be forged.
+pub type Event = read(Int) | add(Text) | tick | hear(List<u8>) | leave
+
+fn happen(edit member: Member, event: Event) {
+  claim member.name() == (old member).name()
+
+  claim every message: Message {
+    if (old member).as_peer().has_passed(message) { member.as_peer().has_passed(message) }
+  }
+
+  // It forgets a departure only for a later run.
+  claim every name: Text {
+    if (old member).left_in(name) is some(run) {
+      member.left_in(name) == run or has_heard_later_run(member, name, run)
+    }
+  }
+
+  claim every name: Text {
+    every run: Int {
+      if has_heard_later_run(old member, name, run) { has_heard_later_run(member, name, run) }
+    }
+  }
+
+  // It drops a neighbor only for a farewell, and once it has left, none goes silent.
+  claim every name: Text {
+    if has_met(old member, name) { has_met(member, name) }
+  }
+
+  claim if old member.has_left {
+    member.has_left and every name: Text {
+      if is_live_or_left(old member, name) { is_live_or_left(member, name) }
+    }
+  }
+
+  match event {
+    :read(reading) => member.set_reading(reading)
+    :add(name) => member.add_neighbor(name)
+    :tick => _ = member.tick()
+    :hear(contents) => _ = member.hear(contents) catch _ { :outdated }
+    :leave => member.leave()
+  }
+}
+
+// Once a member has accepted a farewell, then whatever happens to it, their link holds nothing and
+// the leaver is no neighbor, until it accepts a packet from a later run. It keeps those that it was
+// introduced to, unless they leave.
+pub fn farewell_is_final(edit member: Member, farewell: Farewell, events: [Event]) {
+  proved require member.is_news(farewell.message)
+
+  spec leaver = farewell.message.from
+  spec run = farewell.message.stamp.run
+
+  claim succeeds
+  claim was_introduced(member, farewell.neighbors)
+  claim has_heard_later_run(member, leaver, run)
+    or (not member.lists(leaver) and every part: Part {
+      member.as_peer().sent_to(leaver, part) == 0
+        and member.as_peer().received_from(leaver, part) == 0
+    })
+
+  _ = member.hear(farewell.encode())
+  for event in events {
+    invariant was_introduced(member, farewell.neighbors)
+    invariant member.left_in(leaver) == run or has_heard_later_run(member, leaver, run)
+
+    happen(edit member, event)
+  }
+}
+
+// Once a member has accepted a packet, neither it nor an earlier one from its sender has any
+// effect, whatever has happened in between.
+pub fn stale_packet_changes_nothing(
+  edit member: Member,
+  between: [Event],
+  stale: [u8],
+) -> ProofOnly<Bool> {
+  claim result
+
+  message = message_in(stale) else return proof_only(true)
+  spec was_passed = member.as_peer().has_passed(message)
+  for event in between {
+    invariant if was_passed { member.as_peer().has_passed(message) }
+
+    happen(edit member, event)
+  }
+
+  spec before = member
+  _ = member.hear(stale) catch _ { :outdated }
+  proof_only(if was_passed { identical(member, before) })
+}
+
+fn message_in(contents: [u8]) -> Message? {
+  if Farewell.decode(contents) is some(farewell) {
+    farewell.message
+  } else {
+    Message.decode(contents)
+  }
+}
+
+// A neighbor that's live when a member has left is live for good, and so is named in every later
+// farewell, unless it leaves too.
+pub fn leaver_keeps_naming(edit leaver: Member, neighbor: Str, events: [Event]) {
+  proved require leaver.has_left and leaver.is_live(neighbor)
+
+  claim leaver.has_left and is_live_or_left(leaver, neighbor)
+
+  for event in events {
+    invariant leaver.has_left and is_live_or_left(leaver, neighbor)
+
+    happen(edit leaver, event)
+  }
+}
+
+// These members each accepted a farewell that named it, and `named` has the names in each of those.
+// They may differ, since a leaver gains neighbors, but by leaver_keeps_naming the member at
+// `first`, which got the earliest, is in all of them. Then however the members are put on two
+// sides, with none that lists one on the other side, they're all on the same side. So they're
+// joined.
+pub proof fn farewells_join_neighbors(
+  members: [Member],
+  named: [List<Text>],
+  first: Size,
+  sides: [Bool],
+) {
+  require heard_one_leaver(members, named, first), is_split(members, sides)
+
+  claim every at in 0..members.size { sides[at] == sides[first] }
+
+  prove every at in 0..members.size { sides[at] == sides[first] } by {
+    leads_to_first(members, named, first, sides, at)
+  }
+}
+
+// Each lists a member whose name is nearer to that of the first, or is that one.
+proof fn leads_to_first(
+  members: [Member],
+  named: [List<Text>],
+  first: Size,
+  sides: [Bool],
+  at: Size,
+) {
+  require heard_one_leaver(members, named, first), is_split(members, sides), at < members.size
+  decreases (at - first).abs()
+
+  claim sides[at] == sides[first]
+
+  if at == first { return }
+  names = named[at]
+  place = names.find(members[at].as_peer().name) else return
+  first_place = names.find(members[first].as_peer().name) else return
+  prove (first_place < place) == (first < at) and first_place != place
+  nearer = names[if first < at { place - 1 } else { place + 1 }]
+  prove is_beside(names, members[at].as_peer().name, nearer)
+  next = members.find_where(member => member.as_peer().name == nearer) else return
+  prove if first < at { first <= next < at } else { at < next <= first }
+  prove members[at].lists(nearer)
+  leads_to_first(members, named, first, sides, next)
+}
+
+// Whether the members are in order of name, none takes another to have left, and each was
+// introduced by a list in order that has itself, the first, and only these members.
+spec fn heard_one_leaver(members: [Member], named: [List<Text>], first: Int) -> Bool {
+  named.size == members.size
+    and 0 <= first < members.size
+    and (every i in 0..members.size {
+      every j in 0..i { members[j].as_peer().name < members[i].as_peer().name }
+    })
+    and every at, member in members {
+      is_in_order(named[at])
+        and named[at].has(member.as_peer().name)
+        and named[at].has(members[first].as_peer().name)
+        and was_introduced(member, named[at])
+        and every name in named[at] {
+          not member.knows_left(name) and any other in members { other.as_peer().name == name }
+        }
+    }
+}
+
+spec fn is_split(members: [Member], sides: [Bool]) -> Bool {
+  sides.size == members.size and every i, member in members {
+    every j, other in members {
+      if member.lists(other.as_peer().name) { sides[i] == sides[j] }
+    }
+  }
+}
+
+spec fn was_introduced(member: Member, names: [Text]) -> Bool {
+  every other: Text {
+    if is_beside(names, member.as_peer().name, other) { has_met(member, other) }
+  }
+}
+
+spec fn has_met(member: Member, name: Str) -> Bool {
+  name == member.as_peer().name or member.lists(name) or member.knows_left(name)
+}
+
+spec fn is_live_or_left(member: Member, name: Str) -> Bool {
+  member.is_live(name) or member.knows_left(name)
+}
+
+spec fn has_heard_later_run(member: Member, name: Str, run: Int) -> Bool {
+  member.as_peer().latest_from(name) is some(latest) and latest.run > run
+}
