@@ -527,10 +527,10 @@ pub spec fn Peer.is_not_ahead_of(self, other: Peer) -> Bool {
 // The stamp of this peer's newest message.
 pub spec fn Peer.stamp(self) -> Stamp { Stamp { run: @run, sequence: @messages_sent } }
 
-// Whether every neighbor that isn't written off is one of these peers.
+// Whether every neighbor whose account isn't cancelled is one of these peers.
 pub spec fn Peer.deals_only_with(self, fleet: [Peer]) -> Bool {
   every neighbor, link in @links {
-    link.is_written_off or any peer in fleet { peer.name == neighbor }
+    link.is_cancelled() or any peer in fleet { peer.name == neighbor }
   }
 }
 

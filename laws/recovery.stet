@@ -11,7 +11,8 @@ pub data Route { from: Size, to: Size }
 
 // Whatever has happened, once one new message has got through on each route, in any order, and then
 // one more, the peers hold exactly what they contributed. The routes have to go both ways, and
-// include each that has anything in transit. Peers that have left have to be written off.
+// include each that has anything in transit. Accounts with peers that are gone have to be
+// cancelled, by a write-off or a farewell.
 pub fn two_rounds_put_everything_right(edit network: Network, routes: [Route]) {
   proved require go_both_ways(routes, network.peers.size)
   proved require is_clear_apart_from(network.peers, routes)

@@ -1,7 +1,7 @@
 // Runs a few members through any sequence of events, beside a plain model of who lists whom.
 
 import arrays
-import gossip { Member, Packet }
+import gossip { Mass, Member, Packet }
 import random
 import ./fleet { Fleet, expect_settled_on, holds_only_its_own, listing, names }
 
@@ -159,6 +159,15 @@ fn Fleet.group_of(self, name: Str) -> List<Member> {
   group.map(member => @members[member])
 }
 
+fn expect_nothing_missing(group: [Member]) {
+  var missing = Mass.zero()
+  for member in group {
+    missing = missing.plus(Mass.contributed(member.reading())).minus(member.held())
+  }
+
+  expect missing.is_zero()
+}
+
 test "after any joins, departures and restarts, those that stay settle on their group's average" (
   steps: List<Step>,
 ) {
@@ -174,6 +183,7 @@ test "after any joins, departures and restarts, those that stay settle on their 
   fleet.run(200)
   for name, member in fleet.members {
     group = fleet.group_of(name)
+    expect_nothing_missing(group)
     average = F64(group.sum(other => other.reading())) / F64(group.size)
     if group.size == 1 {
       expect member.estimate() == :unsettled(average)
