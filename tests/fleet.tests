@@ -69,6 +69,20 @@ pub fn listing(member: Member) -> Text {
 
 pub fn Fleet.listed_by(self, name: Str) -> Text { listing(@members[name]) }
 
+// The members that one is joined to by live neighbors, itself included.
+pub fn Fleet.group_of(self, name: Str) -> List<Member> {
+  var group: List<Text> = [name], at = 0
+  while at < group.size {
+    for neighbor in @members[group[at]].neighbors() {
+      if neighbor.status == :live { group.push_unique(neighbor.name) }
+    }
+
+    at += 1
+  }
+
+  group.map(member => @members[member])
+}
+
 pub const names: List<Text> = ["ash", "elm", "fir", "oak", "yew"]
 pub const readings: List<Int> = [10, 20, 30, 40, 100]
 

@@ -264,3 +264,47 @@ test "a fleet that retires half its members stays in one piece" {
   fleet.loss = 0.0
   fleet.expect_to_settle_on(F64(fleet.members.values().sum(member => member.reading())) / 15.0)
 }
+
+type Place = Int where 0 <= it < 10
+
+test "a fleet stays in one piece however many leave at once, if they keep ticking" (
+  seed: Int,
+  departures: List<(Place, Bool)>,
+) {
+  var fleet = Fleet { rng: random.new(seed) }
+  for who in 0..12 {
+    fleet.start("{who}", 1, 10 * who, ["{fleet.rng.below(max(who, 1))}"])
+  }
+
+  fleet.run(1)
+
+  fleet.loss = 0.2
+  for (who, waits_a_tick) in departures {
+    fleet.members["{who}"].leave()
+    if waits_a_tick { fleet.run(1) }
+  }
+
+  fleet.loss = 0.0
+  fleet.run(10)
+  fleet.members.retain((_, member) => not member.has_left)
+  expect fleet.group_of("11").size == fleet.members.size
+}
+
+// This pins the open question at the top of NOTES.md.
+test "two members that each think the other has left aren't introduced" {
+  var ash = Member("ash", 1, 10, ["elm"]), elm = Member("elm", 1, 20, ["ash"])
+  ash.leave()
+  elm.leave()
+  (for_elm, for_ash) = (ash.tick()[0], elm.tick()[0])
+
+  var fleet = Fleet { rng: random.new(1) }
+  fleet.start("yew", 1, 30, [])
+  for late in [for_ash, for_elm] {
+    fleet.start(late.to, 2, 0, ["yew"])
+    expect fleet.members[late.to].hear(late.contents) == :accepted
+  }
+
+  fleet.expect_to_settle_on(10.0)
+  fleet.retire(["yew"], 5)
+  expect fleet.listed_by("ash") == "" and fleet.listed_by("elm") == ""
+}

@@ -145,20 +145,6 @@ test "members list whom the model does, and one with no live neighbor holds just
   }
 }
 
-// The members that one is joined to by live neighbors, itself included.
-fn Fleet.group_of(self, name: Str) -> List<Member> {
-  var group: List<Text> = [name], at = 0
-  while at < group.size {
-    for neighbor in @members[group[at]].neighbors() {
-      if neighbor.status == :live { group.push_unique(neighbor.name) }
-    }
-
-    at += 1
-  }
-
-  group.map(member => @members[member])
-}
-
 fn expect_nothing_missing(group: [Member]) {
   var missing = Mass.zero()
   for member in group {
