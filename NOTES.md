@@ -1,6 +1,7 @@
 # Notes
 
 ## Open questions about the spec
+- **May a farewell introduce a name that's known to have left?** Today it may not, as the ticket says, and in two rare cases that breaks rule 12. If a name has left and restarted, a member that hasn't heard from its new run won't add it. That does no harm as long as the restarted one adds the member. But it won't if it thinks in turn that the member has left (a late farewell reached each after both had restarted), or if it only got an earlier farewell that didn't yet name the member. The alternative is for a member to send a few packets to such a name, to see if it's back, though it's now meant to send a leaver nothing more.
 - **How little weight is too little?** The caller chooses, as a fraction of the weight that a peer starts with.
 - **What is a reading?** A whole number, in a unit that the caller chooses, since sums of floats aren't exact.
 - **What if a peer dies?** The spec doesn't say, but its neighbors would pour weight into it until nobody had an estimate. So a caller can write off a silent neighbor. A member does that when its patience runs out, and with a bare peer, deciding when is the caller's job.
@@ -18,7 +19,7 @@
 9. Rules 1 to 8 hold for members as they do for peers, except that a leaver has no estimate and its links don't heal.
 10. A member that has left holds exactly its own reading and one unit of weight, whatever it hears.
 11. Once a member has accepted a farewell, its link with the leaver holds no value or weight, whatever arrives later, until one of them restarts.
-12. A departure doesn't split the fleet. If a leaver's live neighbors all stay, and each accepts a farewell that names it, they're joined without the leaver.
+12. A departure doesn't split the fleet. If a leaver's live neighbors all stay, and each accepts a farewell that names it, they're joined without the leaver. The first open question has the one exception.
 
 ## Other rules
 - Links that work in only one direction may split a fleet. Such a link carries nothing once it's written off, even if everyone can still reach everyone the other way round.
