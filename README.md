@@ -115,7 +115,7 @@ Of peers:
 - A message reads back from its bytes as it was written.
 
 Of members:
-- Only a live neighbor can have any of a member's value or weight. A leaver holds exactly its own reading and one unit, and has no reliable estimate, whatever it hears. Leaving again changes nothing. Any other member's estimate is its peer's.
+- A member counts value or weight as sent or received only on its links with live neighbors. A leaver holds exactly its own reading and one unit, and has no reliable estimate, whatever it hears. Leaving again changes nothing. Any other member's estimate is its peer's.
 - A tick adds one to each neighbor's silence, or nothing in a leaver, and has a packet for each neighbor and for nobody else. A leaver's are farewells that name just its live neighbors, in order. Any other's are messages with the link's whole total, and those to silent neighbors tell of a write-off.
 - A packet is accepted just if it's for this member, isn't for a higher run or from its own name, is later than the last from its sender, and isn't an ordinary one from a run that has said farewell. Any other changes nothing, so it doesn't count as hearing from its sender. Once one has been accepted, neither it nor an earlier one from its sender changes anything, whatever else that member does in the same run.
 - The sender of an accepted ordinary packet is a neighbor with no silence. An accepted farewell drops the leaver, and adds the names beside the member's own, by the rules of `add_neighbor`. No other neighbor is added or dropped. The first farewell of a run starts the count toward settling again.

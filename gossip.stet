@@ -555,10 +555,3 @@ pub proof fn Peer.gains_add_up(self, fleet: [Peer], part: Part) {
     other => @received_from(other.name, part) - @sent_to(other.name, part),
   )
 }
-
-// A peer that deals with nobody holds just what it contributed.
-pub proof fn Peer.gains_nothing_alone(self) {
-  require every neighbor: Text { not @is_dealing_with(neighbor) }
-
-  claim every part: Part { @gained(part) == 0 }
-}

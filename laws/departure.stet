@@ -111,11 +111,7 @@ pub fn leaver_keeps_naming(edit leaver: Member, neighbor: Str, events: [Event]) 
 
   claim leaver.has_left and is_live_or_left(leaver, neighbor)
 
-  for event in events {
-    invariant leaver.has_left and is_live_or_left(leaver, neighbor)
-
-    happen(edit leaver, event)
-  }
+  for event in events { happen(edit leaver, event) }
 }
 
 // These members each accepted a farewell that named it, and `named` has the names in each of those.

@@ -87,7 +87,6 @@ pub fn Member.held(self) -> Mass {
     every part: Part { result.steps(part) == @peer.contributed(part) }
   }
 
-  proof if @has_left { @peer.gains_nothing_alone() }
   @peer.held
 }
 
