@@ -1,6 +1,5 @@
 // Runs a few members through any sequence of events, beside a plain model of who lists whom.
 
-import arrays
 import gossip { Mass, Member, Packet }
 import random
 import ./fleet { Fleet, expect_settled_on, holds_only_its_own, listing, names }
@@ -36,9 +35,8 @@ fn Model.add(edit self, who: Int) {
 }
 
 fn Model.tick(edit self) {
-  if not @has_left {
-    @silences = arrays.map(@silences, silence => silence.map(ticks => ticks + 1))
-  }
+  if @has_left { return }
+  for edit silence in @silences { silence = silence.map(ticks => ticks + 1) }
 }
 
 // Returns whether the parcel is accepted.
