@@ -1,7 +1,7 @@
 # Notes
 
 ## Open questions about the spec
-- **May a farewell introduce a name that's known to have left?** Today it may not, as the ticket says, and in two rare cases that breaks rule 12. If a name has left and restarted, a member that hasn't heard from its new run won't add it. That does no harm as long as the restarted one adds the member. But it won't if it thinks in turn that the member has left (a late farewell reached each after both had restarted), or if it only got an earlier farewell that didn't yet name the member. The alternative is for a member to send a few packets to such a name, to see if it's back, though it's now meant to send a leaver nothing more.
+- **How much of a stranger is a forgotten name?** The member keeps their cancelled account, and its record of the last packet that it accepted. Without those, a repeated packet would bring a dead server back (rule 2), and adding a forgotten leaver would hand it weight (rule 11). So a forgotten name's old packets are still outdated, and if it's added again it gets packets, but no shares until it's heard from.
 - **How little weight is too little?** The caller chooses, as a fraction of the weight that a peer starts with.
 - **What is a reading?** A whole number, in a unit that the caller chooses, since sums of floats aren't exact.
 - **What if a peer dies?** The spec doesn't say, but its neighbors would pour weight into it until nobody had an estimate. So a caller can write off a silent neighbor. A member does that when its patience runs out, and with a bare peer, deciding when is the caller's job.
@@ -19,7 +19,9 @@
 9. Rules 1 to 8 hold for members as they do for peers, except that a leaver has no estimate and its links don't heal.
 10. A member that has left holds exactly its own reading and one unit of weight, whatever it hears.
 11. Once a member has accepted a farewell, its link with the leaver holds no value or weight, whatever arrives later, until one of them restarts.
-12. A departure doesn't split the fleet. If a leaver's live neighbors all stay, and each accepts a farewell that names it, they're joined without the leaver. The first open question has the one exception.
+12. A departure doesn't split the fleet. If a leaver's live neighbors all stay, and each accepts a farewell that names it, they're joined without the leaver. The one exception is that a farewell doesn't introduce a name that the member knows has left.
+13. A member sends nothing to a name that it has forgotten, until that name is its neighbor again.
+14. Forgetting one name leaves every other neighbor, its silence and its account as they were.
 
 ## Other rules
 - Links that work in only one direction may split a fleet. Such a link carries nothing once it's written off, even if everyone can still reach everyone the other way round.
@@ -37,9 +39,13 @@
 - A peer's weight can be negative for a while after a write-off or a restart. It then has no reliable estimate.
 - A peer that restarts with the same run is ignored by each neighbor until it has sent more messages than it had when that neighbor last heard from it.
 - A member's tick counts one more tick of silence for each neighbor, writes off those that have been silent for longer than the patience, and shares among them all. The sender of any accepted packet but a farewell is a neighbor, with no silence.
-- Adding itself, a present neighbor or a name that it knows has left changes nothing in a member, whether the caller or a farewell does the adding.
+- Adding itself, a present neighbor or a name that it knows has left changes nothing in a member, whether the caller or a farewell does the adding. That's a limit by the owner's decision, since the caller can forget the name and add it. It splits a fleet only if the restarted name doesn't add the member either: because it thinks in turn that the member has left, or only got an earlier farewell that didn't yet name the member.
 - A leaver's tick has a farewell for each neighbor, silent or live, which names the live ones in order. It counts no silence, but gains and drops neighbors as any member does.
-- A member that accepts a farewell drops the leaver, and sends it nothing more until it accepts an ordinary packet from a higher run. If the farewell names the member, it adds the names on either side of its own, with the last next to the first.
-- The first farewell from each run of a leaver unsettles a member, even if their account was already cancelled. Later ones count neither way.
-- Leaving is final for a run, so an ordinary packet from a run that has said farewell is outdated, however high its sequence.
+- A member that accepts a farewell drops the leaver, and sends it nothing more until it accepts an ordinary packet from a higher run, or forgets the leaver and it's a neighbor again. If the farewell names the member, it adds the names on either side of its own, with the last next to the first.
+- The first farewell from each run of a leaver unsettles a member, even if their account was already cancelled. Later ones count neither way, unless the member has forgotten the leaver since the last.
+- Leaving is final for a run, so an ordinary packet from a run that has said farewell is outdated, however high its sequence. Once the leaver is forgotten, it's like any other name that restarts with the same run.
 - A member refuses a packet that's from its own name. It's never its own neighbor, so it could never write that account off.
+- A member forgets a name only when it's told to, and tells nobody. A forgotten neighbor isn't listed, gets no packets, and isn't counted when the member splits what it holds.
+- Forgetting a live neighbor cancels their account at once and unsettles the member, even if the account was already cancelled. Forgetting a silent one, or a name that it knows has left, changes neither what it holds nor its estimate.
+- A forgotten name is a stranger again: the caller or a farewell can add it, or it can join by sending a packet. A write-off of it stands until it's heard from, so if it's added and stays silent, the member isn't unsettled a second time.
+- Forgetting itself or a stranger changes nothing in a member, and nor does any forgetting once it has left.
