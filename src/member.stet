@@ -25,7 +25,7 @@ pub type Member {
   claim every name, run in @leavers {
     not @silences.has(name) and @peer.latest_from(name)?.run == run
   }
-  // It forgets no packet that it has accepted.
+  // It loses track of no packet that it has accepted, even from a name that it forgets.
   claim every method {
     every name: Text {
       if (old @peer).latest_from(name) is some(earlier) {
@@ -113,6 +113,17 @@ pub fn Member.add_neighbor(edit self, name: Str) {
 
   if name == @peer.name or @silences.has(name) or @leavers.has(name) { return }
   @silences[name] = 0
+}
+
+// Makes a neighbor, or a name that it knows has left, a stranger again. Call this for a server
+// that's gone for good. A member that has left forgets nobody.
+pub fn Member.forget(edit self, name: Str) {
+  if @has_left { return }
+
+  // The peer keeps its record of the name, or an old packet could bring a dead server back.
+  if @silences.has(name) and not @is_silent(name) { @peer.write_off(name) }
+  _ = @silences.swap_remove(name)
+  _ = @leavers.swap_remove(name)
 }
 
 // Its neighbors, in order of name.

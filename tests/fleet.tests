@@ -1,4 +1,4 @@
-// A small fleet of members, for the tests of joining and leaving.
+// A small fleet of members, for the tests of joining, leaving and forgetting.
 
 import gossip { Mass, Member, Packet }
 import random
@@ -36,6 +36,13 @@ pub fn Fleet.run(edit self, ticks: Int) {
 
     @made.append(packets)
   }
+}
+
+// These members leave together, and stop after so many ticks.
+pub fn Fleet.retire(edit self, leavers: [Text], ticks: Int) {
+  for name in leavers { @members[name].leave() }
+  @run(ticks)
+  for name in leavers { @stop(name) }
 }
 
 pub fn Fleet.made_by(self, name: Str) -> List<Packet> {
@@ -95,6 +102,10 @@ fn settled(seed: Int, neighbors_of: fn(Int) -> List<Text>) -> Fleet {
 
 pub fn row(seed: Int) -> Fleet {
   settled(seed, at => [at - 1, at + 1].filter_map(beside => names.get(beside)))
+}
+
+pub fn ring(seed: Int) -> Fleet {
+  settled(seed, at => [names[(at + 4) % 5], names[(at + 1) % 5]])
 }
 
 pub fn star(seed: Int) -> Fleet {

@@ -4,13 +4,6 @@ import gossip { Member, Message, Packet, Peer }
 import random
 import ./fleet { Fleet, expect_settled_on, holds_only_its_own, listing, names, readings, row, star }
 
-// These members leave together, and stop after so many ticks.
-fn Fleet.retire(edit self, leavers: [Text], ticks: Int) {
-  for name in leavers { @members[name].leave() }
-  @run(ticks)
-  for name in leavers { @stop(name) }
-}
-
 test "when the hub of a star leaves, one farewell each puts the others in a ring" {
   var fleet = star(each(1..4))
   fleet.members["yew"].leave()
@@ -290,8 +283,8 @@ test "a fleet stays in one piece however many leave at once, if they keep tickin
   expect fleet.group_of("11").size == fleet.members.size
 }
 
-// This pins the open question at the top of NOTES.md.
-test "two members that each think the other has left aren't introduced" {
+// This is a limit that NOTES.md gives.
+test "two members that each think the other has left aren't introduced, until one forgets" {
   var ash = Member("ash", 1, 10, ["elm"]), elm = Member("elm", 1, 20, ["ash"])
   ash.leave()
   elm.leave()
@@ -307,4 +300,9 @@ test "two members that each think the other has left aren't introduced" {
   fleet.expect_to_settle_on(10.0)
   fleet.retire(["yew"], 5)
   expect fleet.listed_by("ash") == "" and fleet.listed_by("elm") == ""
+
+  fleet.members["ash"].forget("elm")
+  fleet.members["ash"].add_neighbor("elm")
+  fleet.members["ash"].set_reading(8)
+  fleet.expect_to_settle_on(4.0)
 }
