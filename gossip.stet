@@ -67,8 +67,8 @@ pub type Peer {
   claim every method {
     @name == old @name and @run == old @run and identical(@options, old @options)
   }
-  // Only a message or a write-off changes its level, or its count of shares that agree.
-  claim every method except [receive, write_off] { identical(@streak, old @streak) }
+  // Only these change its level, or its count of shares that agree.
+  claim every method except [receive, write_off, unsettle] { identical(@streak, old @streak) }
 
 // What became of a message. One that's repeated, or was overtaken by a later one, is outdated.
 pub type Receipt = accepted | outdated
@@ -331,6 +331,14 @@ pub fn Peer.write_off(edit self, neighbor: Str) {
 
   @held = @held.minus(link.balance())
   link.is_written_off = true
+  @streak = Streak.new()
+}
+
+// Starts the count toward settling again, as a new write-off does. Only a Member needs this.
+internal fn Peer.unsettle(edit self) {
+  claim @agreements() == 0 and @level() is none
+  claim identical(self, Peer { ..old self, streak: @streak })
+
   @streak = Streak.new()
 }
 

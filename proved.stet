@@ -63,13 +63,14 @@ spec fn total_received(to: Peer, fleet: [Peer], part: Part) -> Int {
   fleet.sum(from => to.received_from(from.name, part))
 }
 
-// Anything that a program can do to a peer.
+// Anything that a program or a member can do to a peer.
 pub type Event =
   | read(Int)
   | share(Text)
   | broadcast(List<Text>)
   | receive(Message)
   | write_off(Text)
+  | unsettle
 
 // Once a message has been received, neither it nor an earlier one from its sender has any effect,
 // whatever has happened in between.
@@ -94,6 +95,7 @@ pub fn stale_changes_nothing(
       :broadcast(neighbors) => _ = peer.share_among(neighbors)
       :receive(message) => _ = peer.receive(message) catch _ { continue }
       :write_off(neighbor) => peer.write_off(neighbor)
+      :unsettle => peer.unsettle()
     }
   }
 
@@ -145,6 +147,10 @@ pub fn settles_only_on_agreement(
       :write_off(neighbor) => {
         spec heard = if peer.has_written_off(neighbor) { heard } else { [] }
         peer.write_off(neighbor)
+      }
+      :unsettle => {
+        spec heard = []
+        peer.unsettle()
       }
     }
   }

@@ -94,6 +94,12 @@ pub fn Network.write_off(edit self, who: Size, neighbor: Str) {
   @peers[who].write_off(neighbor)
 }
 
+pub fn Network.unsettle(edit self, who: Size) {
+  require who < @peers.size
+
+  @peers[who].unsettle()
+}
+
 pub fn Network.restart(edit self, who: Size, run: Int, reading: Int, options: Options) {
   require who < @peers.size, run > @peers[who].run
 

@@ -13,6 +13,7 @@ pub type Event =
   | broadcast(Size, List<Text>)
   | deliver(Size, Size)
   | write_off(Size, Text)
+  | unsettle(Size)
   | restart(Size, Int, Int, Options)
 
 // After any history, one peer writes another off, and from then on hears nothing from it. Anything
@@ -58,6 +59,7 @@ fn happen(edit network: Network, deaf: Size, other: Size, event: Event) {
       }
     }
     :write_off(who, neighbor) if who < size => network.write_off(who, neighbor)
+    :unsettle(who) if who < size => network.unsettle(who)
     :restart(who, run, reading, options) if who < size and who != deaf => {
       is_higher = run > network.peers[who].run
       if is_higher { network.restart(who, run, reading, options) }

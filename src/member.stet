@@ -1,5 +1,5 @@
-// A peer that looks after its own neighbors. It reaches its Peer only by the calls that any user
-// has, so the laws about peers hold for it.
+// A peer that looks after its own neighbors. It reaches its Peer only by the calls that the laws
+// about peers cover, so those hold for it.
 
 import ../gossip { Estimate, Misaddressed, Options, Peer, Receipt, is_at_or_before }
 import ./farewell { Farewell }
@@ -120,8 +120,12 @@ pub fn Member.add_neighbor(edit self, name: Str) {
 pub fn Member.forget(edit self, name: Str) {
   if @has_left { return }
 
+  if @silences.has(name) and not @is_silent(name) {
+    @peer.write_off(name)
+    @peer.unsettle()  // The write-off isn't new if this name was forgotten and added again.
+  }
+
   // The peer keeps its record of the name, or an old packet could bring a dead server back.
-  if @silences.has(name) and not @is_silent(name) { @peer.write_off(name) }
   _ = @silences.swap_remove(name)
   _ = @leavers.swap_remove(name)
 }

@@ -95,3 +95,18 @@ test "forgetting itself or a stranger changes nothing, and nor does any forgetti
   expect fleet.listed_by("elm") == "ash, oak" and fleet.listed_by("oak") == "elm, yew"
   fleet.expect_to_settle_on(42.5)
 }
+
+test "forgetting a live neighbor unsettles a member, even one that it forgot before and added again" {
+  var fleet = ring(each(1..4))
+  fleet.stop("yew")
+  for name in ["ash", "oak"] { fleet.members[name].forget("yew") }
+  fleet.expect_to_settle_on(25.0)
+
+  edit ash = fleet.members["ash"]
+  ash.add_neighbor("yew")
+  expect listing(ash) == "elm, yew" and ash.estimate() is :settled(_)
+
+  held = copy ash.held()
+  ash.forget("yew")
+  expect ash.held() == held and ash.estimate() is :unsettled(_)
+}
