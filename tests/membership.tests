@@ -34,6 +34,12 @@ fn Model.add(edit self, who: Int) {
   if who != @who and @silences[who] is none and not @knows_left[who] { @silences[who] = 0 }
 }
 
+fn Model.forget(edit self, who: Int) {
+  if @has_left { return }
+  @silences[who] = none
+  @knows_left[who] = false
+}
+
 fn Model.tick(edit self) {
   if @has_left { return }
   for edit silence in @silences { silence = silence.map(ticks => ticks + 1) }
@@ -55,6 +61,7 @@ fn Model.hear(edit self, parcel: Parcel, at: Int) -> Bool {
 type Step =
   | read(Who, i16)
   | add(Who, Who)
+  | forget(Who, Who)
   | tick(Who)
   | deliver(u8)  // Any packet that was ever made, counting back from the last.
   | round        // Everyone ticks, and all those packets arrive.
@@ -102,6 +109,22 @@ fn Trial.deliver(edit self, at: Int) {
   if not is_accepted { expect member == before }
 }
 
+fn Trial.forget(edit self, who: Who, other: Who) {
+  edit member = @members[who]
+  edit model = @models[who]
+  before = copy member
+  member.forget(names[other])
+  if model.has_left or (model.silences[other] is none and not model.knows_left[other]) {
+    expect member == before
+  } else if model.is_live(other) {
+    expect member.estimate() is not :settled(_)
+  } else {
+    expect member.held() == before.held() and member.estimate() == before.estimate()
+  }
+
+  model.forget(other)
+}
+
 fn Trial.perform(edit self, step: Step) {
   match step {
     :read(who, reading) => @members[who].set_reading(reading)
@@ -109,6 +132,7 @@ fn Trial.perform(edit self, step: Step) {
       @members[who].add_neighbor(names[other])
       @models[who].add(other)
     }
+    :forget(who, other) => @forget(who, other)
     :tick(who) => @tick(who)
     :deliver(pick) => if not @parcels.is_empty() {
       @deliver(@parcels.size - 1 - Int(pick) % @parcels.size)
