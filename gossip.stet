@@ -402,6 +402,11 @@ pub spec fn Peer.is_dealing_with(self, neighbor: Str) -> Bool {
   @links.has(neighbor) and not @has_cancelled(neighbor)
 }
 
+// Whether this peer's whole record of the neighbor is as it was before.
+pub spec fn Peer.has_same_account(self, before: Peer, neighbor: Str) -> Bool {
+  @links.get(neighbor) == before.links.get(neighbor)
+}
+
 // Whether the message is new and tells of a write-off, which the last one from its sender didn't.
 pub spec fn Peer.learns_of_write_off(self, message: Message) -> Bool {
   message.is_write_off and not @has_passed(message) and not @is_written_off_by(message.from)

@@ -118,6 +118,33 @@ pub fn Member.add_neighbor(edit self, name: Str) {
 // Makes a neighbor, or a name that it knows has left, a stranger again. Call this for a server
 // that's gone for good. A member that has left forgets nobody.
 pub fn Member.forget(edit self, name: Str) {
+  claim if @has_left or not ((old self).lists(name) or (old self).knows_left(name)) {
+    identical(self, old self)
+  } else {
+    not @lists(name) and not @knows_left(name)
+  }
+
+  // It takes back what it sent there, and gives up what came from there.
+  claim @peer.reading == old @peer.reading and not @peer.is_dealing_with(name)
+  claim every part: Part {
+    @peer.held.steps(part) - old @peer.held.steps(part)
+      == (old @peer).sent_to(name, part) - (old @peer).received_from(name, part)
+  }
+
+  // Only forgetting a live neighbor changes what it holds or its estimate.
+  claim if not @has_left and (old self).is_live(name) {
+    @peer.has_written_off(name) and @peer.agreements() == 0 and @peer.level() is none
+  } else {
+    identical(@peer, old @peer)
+  }
+
+  claim every other: Text {
+    other == name
+      or (@silences.get(other) == (old @silences).get(other)
+        and @left_in(other) == (old self).left_in(other)
+        and @peer.has_same_account(old @peer, other))
+  }
+
   if @has_left { return }
 
   if @silences.has(name) and not @is_silent(name) {
