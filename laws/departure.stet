@@ -1,12 +1,13 @@
 // A departure mustn't leave any of the fleet's value or weight with the leaver, or split the fleet.
+// And a name that's forgotten mustn't get packets, or come back by itself.
 
-import ../gossip { Member, Part }
+import ../gossip { Member, Packet, Part, is_at_or_before }
 import ../src/farewell { Farewell }
 import ../src/member { is_beside, is_in_order }
 import ../src/message { Message }
 
 // Anything that a program can do to a member. The bytes that it hears may even be forged.
-pub type Event = read(Int) | add(Text) | tick | hear(List<u8>) | leave
+pub type Event = read(Int) | add(Text) | forget(Text) | tick | hear(List<u8>) | leave
 
 fn happen(edit member: Member, event: Event) {
   claim member.name() == (old member).name()
@@ -15,10 +16,12 @@ fn happen(edit member: Member, event: Event) {
     if (old member).as_peer().has_passed(message) { member.as_peer().has_passed(message) }
   }
 
-  // It forgets a departure only for a later run.
+  // It forgets a departure only for a later run, or when it's told to.
   claim every name: Text {
     if (old member).left_in(name) is some(run) {
-      member.left_in(name) == run or has_heard_later_run(member, name, run)
+      member.left_in(name) == run
+        or has_heard_later_run(member, name, run)
+        or event == :forget(name)
     }
   }
 
@@ -28,9 +31,10 @@ fn happen(edit member: Member, event: Event) {
     }
   }
 
-  // It drops a neighbor only for a farewell, and once it has left, none goes silent.
+  // It drops a neighbor only for a farewell or when it's told to, and once it has left, none goes
+  // silent.
   claim every name: Text {
-    if has_met(old member, name) { has_met(member, name) }
+    if has_met(old member, name) { has_met(member, name) or event == :forget(name) }
   }
 
   claim if old member.has_left {
@@ -39,9 +43,23 @@ fn happen(edit member: Member, event: Event) {
     }
   }
 
+  // Only these events gain it a neighbor, or open an account that's cancelled.
+  claim every name: Text {
+    if member.lists(name) {
+      (old member).lists(name) or may_introduce(event, name, old member)
+    }
+  }
+
+  claim every message: Message {
+    if is_closed_since(old member, message) {
+      is_closed_since(member, message) or is_ordinary_after(event, message)
+    }
+  }
+
   match event {
     :read(reading) => member.set_reading(reading)
     :add(name) => member.add_neighbor(name)
+    :forget(name) => member.forget(name)
     :tick => _ = member.tick()
     :hear(contents) => _ = member.hear(contents) catch _ { :outdated }
     :leave => member.leave()
@@ -49,8 +67,8 @@ fn happen(edit member: Member, event: Event) {
 }
 
 // Once a member has accepted a farewell, then whatever happens to it, their link holds nothing and
-// the leaver is no neighbor, until it accepts a packet from a later run. It keeps those that it was
-// introduced to, unless they leave.
+// the leaver is no neighbor, until it accepts a packet from a later run or forgets the leaver. It
+// keeps those that it was introduced to, unless they leave or it forgets them.
 pub fn farewell_is_final(edit member: Member, farewell: Farewell, events: [Event]) {
   proved require member.is_news(farewell.message)
 
@@ -58,20 +76,53 @@ pub fn farewell_is_final(edit member: Member, farewell: Farewell, events: [Event
   spec run = farewell.message.stamp.run
 
   claim succeeds
-  claim was_introduced(member, farewell.neighbors)
+  claim was_introduced(member, farewell.neighbors, events)
   claim has_heard_later_run(member, leaver, run)
-    or (not member.lists(leaver) and every part: Part {
-      member.as_peer().sent_to(leaver, part) == 0
-        and member.as_peer().received_from(leaver, part) == 0
-    })
+    or events.has(:forget(leaver))
+    or (not member.lists(leaver) and counts_nothing_for(member, leaver))
+
+  // Even if it forgets the leaver and adds it again, their link holds nothing until a later
+  // ordinary packet comes from there, which takes a restart.
+  claim events.any(event => is_ordinary_after(event, farewell.message))
+    or counts_nothing_for(member, leaver)
 
   _ = member.hear(farewell.encode())
   for event in events {
-    invariant was_introduced(member, farewell.neighbors)
-    invariant member.left_in(leaver) == run or has_heard_later_run(member, leaver, run)
+    invariant was_introduced(member, farewell.neighbors, events)
+    invariant member.left_in(leaver) == run
+      or has_heard_later_run(member, leaver, run)
+      or events.has(:forget(leaver))
+    invariant events.any(event => is_ordinary_after(event, farewell.message))
+      or is_closed_since(member, farewell.message)
 
     happen(edit member, event)
   }
+}
+
+// Once a member has forgotten a name, then whatever happens to it, it doesn't list the name or send
+// there, until the caller adds it, a farewell names it, or a new packet comes from it.
+pub fn forgotten_name_gets_nothing(
+  edit member: Member,
+  name: Str,
+  events: [Event],
+) -> List<Packet> {
+  proved require not member.has_left
+  proved require every event in events { not may_introduce(event, name, member) }
+
+  claim not member.lists(name) and counts_nothing_for(member, name)
+  claim every packet in result { packet.to != name }
+
+  member.forget(name)
+  for event in events {
+    invariant not member.lists(name)
+    invariant every message: Message {
+      if (old member).as_peer().has_passed(message) { member.as_peer().has_passed(message) }
+    }
+
+    happen(edit member, event)
+  }
+
+  member.tick()
 }
 
 // Once a member has accepted a packet, neither it nor an earlier one from its sender has any
@@ -172,7 +223,7 @@ spec fn heard_one_leaver(members: [Member], named: [List<Text>], first: Int) -> 
       is_in_order(named[at])
         and named[at].has(member.as_peer().name)
         and named[at].has(members[first].as_peer().name)
-        and was_introduced(member, named[at])
+        and was_introduced(member, named[at], [])
         and every name in named[at] {
           not member.knows_left(name) and any other in members { other.as_peer().name == name }
         }
@@ -187,9 +238,48 @@ spec fn is_split(members: [Member], sides: [Bool]) -> Bool {
   }
 }
 
-spec fn was_introduced(member: Member, names: [Text]) -> Bool {
+// Whether it has met the names beside its own, apart from any that these events made it forget.
+spec fn was_introduced(member: Member, names: [Text], events: [Event]) -> Bool {
   every other: Text {
-    if is_beside(names, member.as_peer().name, other) { has_met(member, other) }
+    if is_beside(names, member.as_peer().name, other) {
+      has_met(member, other) or events.has(:forget(other))
+    }
+  }
+}
+
+// Whether the event adds the name, or is a farewell that names it, or is an ordinary packet from it
+// that's later than all that the member has accepted.
+spec fn may_introduce(event: Event, name: Str, member: Member) -> Bool {
+  match event {
+    :add(added) => added == name
+    :hear(contents) => if Farewell.decode(contents) is some(farewell) {
+      farewell.neighbors.has(name)
+    } else {
+      Message.decode(contents) is some(message)
+        and message.from == name
+        and not member.as_peer().has_passed(message)
+    }
+    :read(_) | :forget(_) | :tick | :leave => false
+  }
+}
+
+// Whether the event is an ordinary packet from the sender of this message, and later than it.
+spec fn is_ordinary_after(event: Event, earlier: Message) -> Bool {
+  event is :hear(contents)
+    and Farewell.decode(contents) is none
+    and Message.decode(contents) is some(message)
+    and message.from == earlier.from
+    and not is_at_or_before(message.stamp, earlier.stamp)
+}
+
+// Whether the member has accepted this message or a later one, and their account is cancelled.
+spec fn is_closed_since(member: Member, message: Message) -> Bool {
+  member.as_peer().has_passed(message) and member.as_peer().has_cancelled(message.from)
+}
+
+spec fn counts_nothing_for(member: Member, name: Str) -> Bool {
+  every part: Part {
+    member.as_peer().sent_to(name, part) == 0 and member.as_peer().received_from(name, part) == 0
   }
 }
 
