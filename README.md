@@ -53,6 +53,7 @@ That prints `the average is 32.5`. `stet run demo/main.stet` runs five members o
 | `hear(contents)` | Folds a packet in, and returns `:accepted` or `:outdated`. The sender of an accepted one is a neighbor, unless it said farewell. It fails with a `Refusal` if the bytes are `:unreadable`, `:misaddressed` (for another name or a higher run) or `:from_own_name`. |
 | `estimate()` | Returns `:settled(average)`, `:unsettled(average)` or `:unreliable`. |
 | `add_neighbor(name)` | Adds a neighbor, unless it's the member itself, one already, or a name that it knows has left. |
+| `forget(name)` | Makes a neighbor, or a name that it knows has left, a stranger again. Forgetting a live neighbor cancels their account at once and unsettles the member. Forgetting any other name changes neither what it holds nor its estimate. A member that has left forgets nobody. |
 | `neighbors()` | Lists them in order of name, each with a `name` and a `status` of `:live` or `:silent`. |
 | `leave()` | Takes it out of the fleet for the rest of its run. It then holds just its own reading and one unit, and is `:unreliable`. Each tick returns farewells, which cancel its accounts and put its live neighbors in a ring. |
 
@@ -68,21 +69,28 @@ That prints `the average is 32.5`. `stet run demo/main.stet` runs five members o
 - **Give each member a few neighbors.** Every member has to be reachable from every other, and neighbors chosen at random make a large fleet settle much sooner. In one trial, 20,000 peers with 8 each, losing 30% of their messages, settled within 40 rounds, apart from 0.2% that were short of weight.
 - **To retire a server, call `leave`, and keep it ticking and hearing for a while.** One farewell is enough for each neighbor, so if 30% of packets are lost, ten ticks miss about one neighbor in 170,000. Allow more if neighbors leave together, since they pass introductions along one tick at a time. That also adds more neighbors: when half of 20,000 members with 8 each left at once, the rest were left with about 30 each.
 - **A farewell names all of the leaver's live neighbors,** so it's larger than an ordinary packet, which is about 100 bytes. With 80 names of 13 bytes it's 1,200 bytes, and the transport has to carry it whole.
-- **A dead server's reading stays in the average until all its neighbors have written it off,** and until then estimates can be well off. They keep it as a silent neighbor and keep sending to it, so that the link heals if it's alive. A member keeps a small record of every name that it has dealt with.
+- **A dead server's reading stays in the average until all its neighbors have written it off or forgotten it,** and until then estimates can be well off. Unless they forget it, they keep it as a silent neighbor and keep sending to it, so that the link heals if it's alive. A member keeps a small record of every name that it has dealt with, even a forgotten one, so that its old packets stay outdated.
 - **A write-off by either end is enough,** so a link may fail in one direction. The end that hears nothing writes the other off, and its messages say so. Once one arrives, the account is cancelled at both ends, and neither hands the other anything. When messages get through both ways again, the link heals within two rounds. Until then it carries nothing either way, so if the other links don't join up the fleet, each part settles on its own average.
 - **A fleet can move to members one server at a time.** Their ordinary packets are a `Peer`'s messages. But a packet from a build before messages told of write-offs is refused, so a fleet that old has to be upgraded together.
 - **After a restart, use the same name and a higher `run`.** That goes for a server that has left, too. Nothing needs saving. Noticing a death or a restart takes messages in both directions on a link.
 - **Settled is a local sign.** A peer can't know of a change that hasn't reached it, so in a long, thin fleet it can settle anywhere in the range of the readings: in a ring of 40 with 0 on one side and 100 on the other, some settle on 0 at first. An unsettled estimate can overshoot the range of the readings just after a change. A peer that has heard from nobody never settles, so nor does a fleet of one.
 - **Peers are trusted.** A forged or damaged message can make the average anything, so use a transport that checks who sent a packet and that it's intact.
 
+### When to forget a name
+A member forgets only when it's told to, and tells nobody, so call `forget` on each member that it concerns. It's harmless on one that never met the name.
+- **Forget a server that you know is gone for good.** Otherwise its neighbors send to it for ever, and count it in each split, which slows settling. You needn't wait for it to go silent. But a packet of its that's still on its way, or a farewell that names it, makes it a neighbor again, so forget it again if it turns up in `neighbors()`.
+- **Forget a retired server before you add it again,** if it has come back knowing nobody. Wait until its old run has stopped, since one more farewell marks it as having left. A forgotten name that's added gets packets at once, and shares once it's heard from.
+- **Don't forget a name just because it's silent.** The link may only be down, and if both ends forget each other, it never heals. Nor does forgetting keep a running server out, since it joins again with its next packet.
+
 ### What can still split a fleet
-Each part then settles on its own average, and nothing tells it so. `add_neighbor` across the gap joins them again.
+Each part then settles on its own average, and nothing tells it so. `add_neighbor` across the gap joins them again, after `forget` if the member knows that name has left.
 - **Deaths.** A server that dies introduces nobody, so give the fleet enough links to survive that.
+- **Forgetting.** It introduces nobody either, and two running members that forget each other lose their link.
 - **Leavers that stop too soon.** To a neighbor that gets no farewell, the leaver has died. Neighbors that leave together may also stop before they've passed on each other's introductions.
 - **Neighbors that a leaver has as silent.** It doesn't name them, even if they're alive.
 - **Links that work in only one direction,** or not at all, including those that a farewell introduces. Two in a ring split it, even if everyone can still reach everyone the other way round.
 - **Servers that aren't members.** They can't read a farewell, so they take a departure for a death, and add nobody until a member sends to them.
-- **Old news of a departure.** A member won't add a name that it knows has left until it hears from that name's new run, so two that each think the other has left can't be introduced. [NOTES.md](NOTES.md) has the details.
+- **Old news of a departure.** A member won't add a name that it knows has left until it hears from that name's new run or forgets the name, so a farewell can't introduce two that each think the other has left. [NOTES.md](NOTES.md) has the details.
 
 ## Using a peer directly
 A member is built on a `Peer`, which leaves it to you to choose who to share with, and when to write them off. Its `name`, `run`, `reading` and `held` are fields.
@@ -117,15 +125,17 @@ Of peers:
 Of members:
 - A member counts value or weight as sent or received only on its links with live neighbors. A leaver holds exactly its own reading and one unit, and has no reliable estimate, whatever it hears. Leaving again changes nothing. Any other member's estimate is its peer's.
 - A tick adds one to each neighbor's silence, or nothing in a leaver, and has a packet for each neighbor and for nobody else. A leaver's are farewells that name just its live neighbors, in order. Any other's are messages with the link's whole total, and those to silent neighbors tell of a write-off.
-- A packet is accepted just if it's for this member, isn't for a higher run or from its own name, is later than the last from its sender, and isn't an ordinary one from a run that has said farewell. Any other changes nothing, so it doesn't count as hearing from its sender. Once one has been accepted, neither it nor an earlier one from its sender changes anything, whatever else that member does in the same run.
+- A packet is accepted just if it's for this member, isn't for a higher run or from its own name, is later than the last from its sender, and isn't an ordinary one from a run that it knows has left. Any other changes nothing, so it doesn't count as hearing from its sender. Once one has been accepted, neither it nor an earlier one from its sender changes anything, whatever else that member does in the same run.
 - The sender of an accepted ordinary packet is a neighbor with no silence. An accepted farewell drops the leaver, and adds the names beside the member's own, by the rules of `add_neighbor`. No other neighbor is added or dropped. The first farewell of a run starts the count toward settling again.
-- Once a member has accepted a farewell, it counts nothing as sent to the leaver or received from it, and doesn't list it, whatever else happens to it in that run, until it accepts a packet from a higher run of the leaver.
-- If some members each accept a farewell that names it, they're joined without the leaver, even if those farewells name different sets of them. This needs that the farewells name only those members, that one of them is named in all, and that none of them thinks another that's named has left. It's proved separately that a leaver goes on naming each neighbor that stays, which is why one is named in all. Joined means that one lists the other, by some chain, and not that packets get through.
+- Once a member has accepted a farewell, it counts nothing as sent to the leaver or received from it, and doesn't list it, whatever else happens to it in that run, until it accepts a packet from a higher run of the leaver, or forgets the leaver. Even if it forgets the leaver and adds it again, it counts nothing on their link until an ordinary packet comes from there that's later than the farewell.
+- If some members each accept a farewell that names it, they're joined without the leaver, even if those farewells name different sets of them. This needs that the farewells name only those members, that one of them is named in all, and that none of them thinks another that's named has left, or has forgotten one that it was introduced to. It's proved separately that a leaver goes on naming each neighbor that stays, which is why one is named in all. Joined means that one lists the other, by some chain, and not that packets get through.
+- After `forget`, a member neither lists the name nor knows that it has left. If it was a live neighbor, the member takes back exactly what it sent there, gives up exactly what came from there, and starts its count toward settling again. Otherwise what it holds and its estimate are unchanged. Every other name keeps its silence, its account and any record that it has left. Forgetting itself or a stranger changes nothing, and nor does any forgetting by a leaver.
+- A member doesn't list a name that it has forgotten, has no packet for it and counts nothing on their link, whatever else happens to it in that run, until the caller adds it, a farewell names it, or an ordinary packet comes from it that's later than the last one accepted.
 - `neighbors()` lists each neighbor once, in order, and as silent just if its silence is longer than the patience. A farewell reads back from its bytes as it was written.
 
-A member changes its peer only by the calls above, and a farewell carries one of that peer's messages. So the laws about peers cover a member's peer too, though they aren't proved again for a fleet of members.
+A member changes its peer only by the calls above, and by one of the package's own that just starts the count toward settling again. A farewell carries one of that peer's messages. So the laws about peers cover a member's peer too, though they aren't proved again for a fleet of members.
 
-The laws about several peers or calls are in [proved.stet](proved.stet), and those about departures or a whole fleet's history are in [laws/](laws).
+The laws about several peers or calls are in [proved.stet](proved.stet), and those about departures, forgetting or a whole fleet's history are in [laws/](laws).
 
 The proofs are about calls that return, and rely on the claims of the `big` and `bytes` packages. They take `big`'s division to an F64 as it comes. None says that an estimate is near the true average, even a settled one.
 
@@ -136,8 +146,9 @@ The proofs are about calls that return, and rely on the claims of the `big` and 
 - That rounding doesn't unsettle peers that agree, however unevenly they share, with readings up to a trillion times the tolerance.
 - That two rounds of `share_among` get over write-offs and restarts as those of `share_with` do, in a ring of six and in a mesh of three.
 - That a peer that restarts with the same `run` is put right in the end, and that members get over one that restarts with other neighbors.
-- That after any joins, departures, deaths and restarts among five members, each group that's joined holds exactly what it contributed, and settles on its average.
+- That after any joins, departures, deaths, restarts and forgetting among five members, each group that's joined holds exactly what it contributed, and settles on its average.
 - That a fleet of 12 stays in one piece when up to 10 leave at once and keep ticking, and that one of 30 does when 15 leave in turn and a third of the packets are lost.
+- That a forgotten name isn't counted in a split, that a fleet settles again once it rejoins or is added, and that a fleet of 30 settles on the living after 100 servers have died, been replaced and been forgotten.
 - That a member starts with the neighbors and patience that it's given, shares as `share_among` does, gives the right reason for a refusal, and isn't unsettled by later farewells.
 - That members and peers that are used directly can share a ring, and that a farewell and a message are never taken for each other.
 - That the defaults are those above.
