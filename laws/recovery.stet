@@ -32,6 +32,7 @@ pub fn two_rounds_put_everything_right(edit network: Network, routes: [Route]) {
 
   // The first round ends each write-off, and tells everyone of each restart.
   for done, route in routes {
+    // Nothing gets into transit on a link that the round leaves out.
     invariant is_clear_apart_from(network.peers, routes)
 
     // The prover can find this for itself, but it's what the round is for.
