@@ -109,35 +109,47 @@ A member is built on a `Peer`, which leaves it to you to choose who to share wit
 - **Write off a neighbor that stays silent,** or it will soak up the fleet's weight until nobody has an estimate. Keep sending to it, and count anyone that sends to you as a neighbor. Otherwise a peer that dies, or restarts with other neighbors, leaves the fleet settled on a wrong average for good.
 
 ## What's proved
-Of peers:
-- In any fleet, the value and weight that peers hold, plus what's in transit, add up exactly to their current readings and one unit of weight each. What's in transit on a link is its sender's total less its recipient's. This needs distinct names, and that every account with anyone outside the fleet is cancelled.
-- Once a message has been received, neither it nor an earlier one from its sender changes anything, whatever else that peer does in the same run. A refused message changes nothing either. Any other that's later than the last one on record from its sender is accepted.
-- However many messages were lost, one new one leaves nothing in transit on its link, whether `share_with` or `share_among` made it. (For a neighbor that's listed twice, that's its last one.) This needs that the sender hasn't written the recipient off or been told of a write-off by it, that it isn't still addressing another run of the recipient, and that the recipient has no later message on record in the sender's name, as it may after a restart that didn't raise `run`. The recipient gains exactly what was in transit and the new share, unless that message also ends a write-off or tells it of a restart.
-- The newest message on a link carries exactly what's in transit there, however late it arrives and whatever the fleet has done since. This needs that the link has no write-off or restart still to get over, that the message doesn't tell of a write-off, that its sender hasn't meanwhile heard from a run of the recipient that's new to it, and that no message was forged and each restart raised `run`.
-- A message tells of a write-off just if its sender had the recipient written off. A peer that accepts one counts nothing as sent to that neighbor or received from it, whichever runs the message is from and for.
-- Once a peer has written another off, and the other has accepted any later message from it, their link holds no value or weight at either end. That lasts for as long as the first hears nothing from the other, whatever else happens in the fleet, unless one of the two restarts. If it's the other, it holds again once its new run accepts such a message. If it's the first, that takes a new write-off too. This needs that no message was forged, and that each restart raised `run`.
-- After a write-off or a restart, what's counted as in transit includes any disagreement between two peers' accounts, which no one message delivers. That goes away again. In a fleet of any size, after any history of losses, repeats, reordering, write-offs, restarts and departures, two rounds of `share_with` leave the peers holding exactly what they contributed, and no account cancelled on a link that they used. A round is one new message each way on some links, including all that had anything in transit to begin with, each arriving before the next is sent. This needs that each restart raised `run`, that no message was forged, and that every account with anyone outside the fleet is cancelled. In such a history, no message is refused by the peer that it's for.
-- `share_with` keeps half, to within a step, or everything if it has written the neighbor off or been told of a write-off by it. `share_among` returns a message for each neighbor, in order, and hands each an equal part, rounded toward zero, or nothing in those same two cases. The peer keeps the rest.
-- A peer with too little weight is `:unreliable`. Any other gives its value divided by its weight, unless that's too large for an F64.
-- An estimate is settled just when it's reliable, `settle_after` shares in a row have agreed, and it's still within `tolerance` of the level that they agreed on. A share agrees if it has positive weight, and both its average and the peer's new one are within `tolerance` of that level. The first share, and any that doesn't agree, makes the peer's average the level and starts the count again. A new write-off forgets both, and so does a message that tells of one, unless the last from its sender did too. Four kinds of share count neither way: an empty one, one of the peer's own, one in a message that tells of a write-off, and a sliver that's on the level but for rounding (it has under 2^-16 of a unit of weight, and moving its value and weight by 2^16 steps each could put it there). So whatever happens to a peer, it's never settled unless the last `settle_after` shares that count agree with one figure, and its estimate does too.
-- A message reads back from its bytes as it was written.
+The proofs are about the bookkeeping. **None says that an estimate is near the true average, or even within the range of the readings, and that goes for a settled one too.**
 
-Of members:
-- A member counts value or weight as sent or received only on its links with live neighbors. A leaver holds exactly its own reading and one unit, and has no reliable estimate, whatever it hears. Leaving again changes nothing. Any other member's estimate is its peer's.
-- A tick adds one to each neighbor's silence, or nothing in a leaver, and has a packet for each neighbor and for nobody else. A leaver's are farewells that name just its live neighbors, in order. Any other's are messages with the link's whole total, and those to silent neighbors tell of a write-off.
-- A packet is accepted just if it's for this member, isn't for a higher run or from its own name, is later than the last from its sender, and isn't an ordinary one from a run that it knows has left. Any other changes nothing, so it doesn't count as hearing from its sender. Once one has been accepted, neither it nor an earlier one from its sender changes anything, whatever else that member does in the same run.
-- The sender of an accepted ordinary packet is a neighbor with no silence. An accepted farewell drops the leaver, and adds the names beside the member's own, by the rules of `add_neighbor`. No other neighbor is added or dropped. The first farewell of a run starts the count toward settling again.
-- Once a member has accepted a farewell, it counts nothing as sent to the leaver or received from it, and doesn't list it, whatever else happens to it in that run, until it accepts a packet from a higher run of the leaver, or forgets the leaver. Even if it forgets the leaver and adds it again, it counts nothing on their link until an ordinary packet comes from there that's later than the farewell.
-- If some members each accept a farewell that names it, they're joined without the leaver, even if those farewells name different sets of them. This needs that the farewells name only those members, that one of them is named in all, and that none of them thinks another that's named has left, or has forgotten one that it was introduced to. It's proved separately that a leaver goes on naming each neighbor that stays, which is why one is named in all. Joined means that one lists the other, by some chain, and not that packets get through.
-- After `forget`, a member neither lists the name nor knows that it has left. If it was a live neighbor, the member takes back exactly what it sent there, gives up exactly what came from there, and starts its count toward settling again. Otherwise what it holds and its estimate are unchanged. Every other name keeps its silence, its account and any record that it has left. Forgetting itself or a stranger changes nothing, and nor does any forgetting by a leaver.
-- A member doesn't list a name that it has forgotten, has no packet for it and counts nothing on their link, whatever else happens to it in that run, until the caller adds it, a farewell names it, or an ordinary packet comes from it that's later than the last one accepted.
-- `neighbors()` lists each neighbor once, in order, and as silent just if its silence is longer than the patience. A farewell reads back from its bytes as it was written.
+The rules about two or more servers assume that names are distinct, that no message is forged, and that each restart raises `run`. They use these terms:
+- A peer's *account* with a neighbor is all that it has sent there and received from there. It's *cancelled*, and counts as nothing, while the peer has the neighbor written off, or the neighbor's last message told of a write-off.
+- What's *in transit* on a link is what the sender's account has as sent, less what the recipient's has as received. After a write-off or a restart, some of that is only a disagreement between the two accounts, which no one message delivers.
 
-A member changes its peer only by the calls above, and by one of the package's own that just starts the count toward settling again. A farewell carries one of that peer's messages. So the laws about peers cover a member's peer too, though they aren't proved again for a fleet of members.
+### Of peers
+- **Nothing is created or lost.** What the peers hold, plus what's in transit, adds up exactly to their current readings and one unit of weight each. A peer that's gone still counts as one of them until every account with it is cancelled.
+- **A repeated or outdated message changes nothing,** for the rest of its recipient's run. Nor does a refused one. Any other is accepted, and no message is refused by the peer that it's for.
+- **One message makes up for all that were lost,** on a link that has no write-off or restart to get over. Its recipient gains exactly what was in transit. The newest message does that however late it arrives, provided that it doesn't tell of a write-off, and that its sender hasn't meanwhile heard from the recipient's present run for the first time.
+- **Shares are equal.** `share_with` hands over half, to within a step. `share_among` returns a message for each neighbor, in order, and hands each an equal part, rounded toward zero. A neighbor whose account is cancelled gets nothing, and the peer keeps whatever it doesn't hand over.
+- **A write-off by one end is enough.** A message tells of a write-off just if its sender has the recipient written off, and accepting one cancels the account, whichever runs it's from and for. Their link then holds nothing at either end, until the writer hears from the other or one of them restarts. If the other restarts, one more such message empties it again. If the writer does, it has to write the other off again.
+- **Two rounds put the accounts right,** after any losses, repeats, reordering, write-offs, restarts and departures. The peers then hold between them exactly what they contributed, and the links that they used have healed. A round is one `share_with` each way on some links, including all that had anything in transit, with each message arriving before the next is sent. Accounts with peers that are gone have to be cancelled first. For `share_among`, and so for a member's ticks, this is only tested.
+- **A peer with too little weight is `:unreliable`.** Any other gives its value divided by its weight, unless that's too large for an F64.
+- **Settled means that shares have agreed.** A reliable estimate is settled just when `settle_after` shares in a row have agreed on a *level*, and it's still within `tolerance` of that level.
+  - A share agrees if it has positive weight, and both its average and the peer's new one are within `tolerance` of the level.
+  - The first share, and any that doesn't agree, makes the peer's average the level and starts the count again.
+  - A new write-off clears the level and the count. So does a message that tells of one, unless the last from its sender did too.
+  - A share counts neither way if it's empty, is the peer's own, or comes with word of a write-off. Nor does a sliver that's on the level but for rounding: it has under 2^-16 of a unit of weight, and is off by at most 2^16 steps each of value and weight.
+- **A message reads back from its bytes as it was written.**
 
-The laws about several peers or calls are in [proved.stet](proved.stet), and those about departures, forgetting or a whole fleet's history are in [laws/](laws).
+### Of members
+A member keeps its accounts in a `Peer`, and has that peer's estimate until it leaves. The rules above hold for that peer, but aren't proved again for a fleet of members. **It's only tested that a member hands its peer the reading and options that it's given, shares as `share_among` does, and doesn't write off a live neighbor when it ticks.** Each rule below lasts for one run of the member.
+- **Only accounts with live neighbors count** toward what a member holds.
+- **`neighbors()` lists each neighbor once, in order,** and as silent just if its silence is longer than the patience.
+- **A tick has a packet for each neighbor, and for nobody else.** Until the member leaves, a tick adds one to each neighbor's silence, each packet has the link's whole total, and those for silent neighbors tell of a write-off.
+- **A packet is accepted just if it's new and for this member.** That is, it's later than the last from its sender, and isn't for a higher run, from the member's own name, or an ordinary one from a run that it knows has left. Any other changes nothing, and doesn't count as hearing from its sender. Once a packet is accepted, neither it nor an earlier one from its sender changes anything again, even if that sender is forgotten.
+- **Accepting an ordinary packet** makes its sender a neighbor with no silence, and adds or drops nobody else.
+- **A leaver holds exactly its own reading and one unit,** and is `:unreliable`, whatever it hears. Its ticks count no silence, and its packets are farewells that name just its live neighbors, in order. Leaving again changes nothing.
+- **Accepting a farewell** drops the leaver and adds the names beside the member's own, as `add_neighbor` would. It adds or drops nobody else. The first farewell of a run starts the count toward settling again.
+- **A farewell is final.** The leaver isn't listed and their account counts as nothing, until the member accepts a packet from a higher run of it, or forgets it. Even if it's forgotten and added again, their account counts as nothing until a later ordinary packet comes from it.
+- **Farewells join a leaver's neighbors.** If each accepts a farewell that names it, they're joined without the leaver. That means that one lists the other, by some chain, and not that packets get through. It needs that:
+  - the farewells name only those members, and none of them thinks that another has left, or has forgotten one that it was introduced to.
+  - one of them is named in every farewell, if the farewells differ. It's proved separately that a leaver goes on naming each live neighbor that stays.
+- **Forgetting changes just that name.** The member no longer lists it or knows that it has left, and every other name keeps its silence, its account and any record that it has left.
+  - If it was a live neighbor, the member takes back exactly what it sent there, gives up exactly what came from there, and starts its count toward settling again. Otherwise what it holds and its estimate are unchanged.
+  - Forgetting itself or a stranger changes nothing, and nor does any forgetting by a leaver.
+- **A forgotten name gets nothing.** It isn't listed, gets no packet, and their account counts as nothing, until the caller adds it, a farewell names it, or a new ordinary packet comes from it.
+- **A farewell reads back from its bytes as it was written.**
 
-The proofs are about calls that return, and rely on the claims of the `big` and `bytes` packages. They take `big`'s division to an F64 as it comes. None says that an estimate is near the true average, even a settled one.
+The proofs are about calls that return. They rely on the claims of the `big` and `bytes` packages, and take `big`'s division to an F64 as it comes. The laws about several peers or calls are in [proved.stet](proved.stet), and those about departures, forgetting or a whole fleet's history are in [laws/](laws).
 
 ## What's only tested
 - That estimates converge on the true average and settle: on rings, stars and meshes that lose a third of their messages, and after changed readings, restarts and write-offs.
@@ -149,7 +161,7 @@ The proofs are about calls that return, and rely on the claims of the `big` and 
 - That after any joins, departures, deaths, restarts and forgetting among five members, each group that's joined holds exactly what it contributed, and settles on its average.
 - That a fleet of 12 stays in one piece when up to 10 leave at once and keep ticking, and that one of 30 does when 15 leave in turn and a third of the packets are lost.
 - That a forgotten name isn't counted in a split, that a fleet settles again once it rejoins or is added, and that a fleet of 30 settles on the living after 100 servers have died, been replaced and been forgotten.
-- That a member starts with the neighbors and patience that it's given, shares as `share_among` does, gives the right reason for a refusal, and isn't unsettled by later farewells.
+- That a member uses the neighbors, patience, options and readings that it's given, shares as `share_among` does, doesn't write off a live neighbor when it ticks, gives the right reason for a refusal, and isn't unsettled by later farewells.
 - That members and peers that are used directly can share a ring, and that a farewell and a message are never taken for each other.
 - That the defaults are those above.
 - That a packet is refused if it's cut short, has bytes added or is in the old format, and that the formats of a message and a farewell stay the same.
