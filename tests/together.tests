@@ -63,3 +63,80 @@ test "two newcomers are joined when a ring of 20 with chords leaves at once, des
     expect fleet.is_joined()
   }
 }
+
+// A tick in which only some members tick, and packets may be lost, or turn up late or again.
+fn Fleet.stumble(edit self) {
+  for from, edit member in @members {
+    if @rng.chance(0.8) {
+      @made.append(member.tick().map(packet => (Text(from), packet)))
+    }
+  }
+
+  recent = @made.last_items(400)
+  for (_, packet) in @rng.sample(recent, recent.size / 2) {
+    if edit @members.get(packet.to) is some(member) { _ = member.hear(packet.contents) }
+  }
+}
+
+// Up to 14 members, linked as anything from a tree to a mesh, and a few more on the fringe.
+fn Fleet.start_any_shape(edit self) -> (List<Text>, List<Text>) {
+  names = @shuffled_names(@rng.between(6, 18))
+  core = names[..names.size - @rng.between(2, 4)]
+  density = @rng.float()
+  for at, name in names {
+    var neighbors = core.filter(_ => at < core.size and @rng.chance(density))
+    neighbors.push(@pick(names[..max(at, 1)]))
+    @start(name, 1, 50, neighbors)
+  }
+
+  @run(@rng.between(1, 3))
+  (copy core, copy names[core.size..])
+}
+
+// The leavers go within a few ticks of each other, and keep ticking until all is quiet.
+fn Fleet.retire_anyhow(edit self, leavers: [Text]) {
+  chance_of_pause = @rng.float().powi(3)
+  var pauses = 0
+  for name in leavers {
+    @members[name].leave()
+    if pauses < 10 and @rng.chance(chance_of_pause) {
+      @stumble()
+      pauses += 1
+    }
+  }
+
+  for _ in 0..@rng.below(5) { @stumble() }
+  @retire(leavers, 20)
+}
+
+test "those who stay are joined and list no leaver, whoever leaves and however they're linked" (
+  seed: Int,
+) {
+  var fleet = Fleet { rng: random.new(seed) }
+  (core, _) = fleet.start_any_shape()
+  chance_of_staying = fleet.rng.float().powi(3)
+  fleet.retire_anyhow(core.filter(_ => not fleet.rng.chance(chance_of_staying)))
+
+  for _, member in fleet.members {
+    expect member.neighbors().all(neighbor => fleet.members.has(neighbor.name))
+  }
+
+  expect fleet.is_joined()
+}
+
+test "two that were retired and came back are joined, though leavers think that they've left" (
+  seed: Int,
+) {
+  var fleet = Fleet { rng: random.new(seed) }
+  (core, fringe) = fleet.start_any_shape()
+  for name in fringe {
+    for other in core { fleet.members[name].add_neighbor(other) }
+  }
+
+  fleet.retire(fringe, 20)
+  for name in fringe[..2] { fleet.start(name, 2, 50, [fleet.pick(core)]) }
+  fleet.run(1)
+
+  fleet.retire_anyhow(core)
+  expect fleet.is_joined()
+}
