@@ -22,6 +22,7 @@
 12. A departure doesn't split the fleet. If a leaver's live neighbors all stay, and each accepts a farewell that names it, they're joined without the leaver. The one exception is that a farewell doesn't introduce a name that the member knows has left.
 13. A member sends nothing to a name that it has forgotten, until that name is its neighbor again.
 14. Forgetting one name leaves every other neighbor, its silence and its account as they were.
+15. Leaving together never splits a fleet, however many leave and however they're linked, if the leavers keep ticking and hearing, packets keep getting through, and no other limit in README.md applies.
 
 ## Other rules
 - Links that work in only one direction may split a fleet. Such a link carries nothing once it's written off, even if everyone can still reach everyone the other way round.
@@ -40,8 +41,9 @@
 - A peer that restarts with the same run is ignored by each neighbor until it has sent more messages than it had when that neighbor last heard from it.
 - A member's tick counts one more tick of silence for each neighbor, writes off those that have been silent for longer than the patience, and shares among them all. The sender of any accepted packet but a farewell is a neighbor, with no silence.
 - Adding itself, a present neighbor or a name that it knows has left changes nothing in a member, whether the caller or a farewell does the adding. That's a limit by the owner's decision, since the caller can forget the name and add it. It splits a fleet only if the restarted name doesn't add the member either: because it thinks in turn that the member has left, or only got an earlier farewell that didn't yet name the member.
-- A leaver's tick has a farewell for each neighbor, silent or live, which names the live ones in order. It counts no silence, but gains and drops neighbors as any member does.
+- A leaver's tick has a farewell for each neighbor, silent or live, which names the live ones in order. It counts no silence, but still gains and drops neighbors.
 - A member that accepts a farewell drops the leaver, and sends it nothing more until it accepts an ordinary packet from a higher run, or forgets the leaver and it's a neighbor again. If the farewell names the member, it adds the names on either side of its own, with the last next to the first.
+- Leavers take turns. One that accepts a farewell from a leaver whose turn is later doesn't drop it, but lists and names it as a live neighbor from then on. A member's turn is after that of every leaver whose farewell it had accepted when it left. Otherwise the order depends on a hash of their names.
 - The first farewell from each run of a leaver unsettles a member, even if their account was already cancelled. Later ones count neither way, unless the member has forgotten the leaver since the last.
 - Leaving is final for a run, so an ordinary packet from a run that has said farewell is outdated, however high its sequence. Once the leaver is forgotten, it's like any other name that restarts with the same run.
 - A member refuses a packet that's from its own name. It's never its own neighbor, so it could never write that account off.

@@ -1,11 +1,22 @@
 // What a member that has left tells each of its neighbors.
 
+import big { Integer }
 import bytes { Bytes }
 import ./message { Message }
 
 // The message cancels the account, as any word of a write-off does. `neighbors` has the leaver's
 // live ones, in order of name, so that they can find each other.
-pub data Farewell { message: Message, neighbors: List<Text> } where message.is_write_off
+pub data Farewell {
+  message: Message,
+  turn: Integer,  // Puts members that leave together in order, as if they had left one by one.
+  neighbors: List<Text>,
+} where message.is_write_off
+
+// Whether its sender leaves after the member that has this turn and name. Names break a tie.
+pub fn Farewell.comes_after(self, turn: Integer, name: Str) -> Bool {
+  order = @turn.compare(turn)
+  order > 0 or (order == 0 and @message.from > name)
+}
 
 // The names just before and just after this one, with the last next to the first. That puts the
 // leaver's neighbors in a ring, and gives none of them more than two new ones.

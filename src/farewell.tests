@@ -12,7 +12,7 @@ fn naming(take neighbors: List<Text>) -> Farewell {
     is_write_off: true,
   }
 
-  Farewell { message, neighbors }
+  Farewell { message, turn: Integer.from_int(7), neighbors }
 }
 
 test "a farewell introduces the names on either side, with the last next to the first" {
@@ -24,11 +24,20 @@ test "a farewell introduces the names on either side, with the last next to the 
   expect naming(["ash"]).beside("ash") == ("ash", "ash")
 }
 
+test "leavers go in order of turn, and then of name" {
+  farewell = naming([])
+  expect farewell.comes_after(Integer.from_int(6), each("ash", "zed"))
+  expect not farewell.comes_after(Integer.from_int(8), each("ash", "zed"))
+  expect farewell.comes_after(farewell.turn, "ash")
+  expect not farewell.comes_after(farewell.turn, "zed")
+}
+
 test "a farewell reads back, and it and a message are never taken for each other" (
   message: Message,
+  turn: Integer,
   neighbors: List<Text>,
 ) {
-  farewell = Farewell { message: Message { ..message, is_write_off: true }, neighbors }
+  farewell = Farewell { message: Message { ..message, is_write_off: true }, turn, neighbors }
   expect Farewell.decode(farewell.encode()) == farewell
   expect Message.decode(farewell.encode()) is none
   expect Farewell.decode(message.encode()) is none
@@ -41,14 +50,21 @@ test "a farewell that's cut short or has bytes after it is refused" {
 }
 
 const sample_hex =
-  "82162c9fd786610ac60db815ef492d96b2c5436173688207642bd302192c01437965770182949119"
-    + "ce4130413001624361736843656c6d"
+  "83162c31439fd786610ac60db815ef492d96b2c5436173688207642bd302192c01437965770182949119"
+    + "ce41304130014137624361736843656c6d"
 
 // Members of different builds have to read each other's. A round trip can't show that.
 test "a farewell from an earlier build reads back, and is written the same way" {
   packet = codec.from_hex(sample_hex) else panic("it's hex")
   expect Farewell.decode(packet) == naming(["ash", "elm"])
   expect naming(["ash", "elm"]).encode() == packet
+}
+
+test "a farewell from a build that had no turns is refused" {
+  hex = "82162c9fd786610ac60db815ef492d96b2c5436173688207642bd302192c01437965770182949119"
+    + "ce4130413001624361736843656c6d"
+  packet = codec.from_hex(hex) else panic("it's hex")
+  expect Farewell.decode(packet) is none and Message.decode(packet) is none
 }
 
 test "a farewell that wouldn't cancel the account is refused" {

@@ -1,6 +1,8 @@
 // A peer that looks after its own neighbors. It reaches its Peer only by the calls that the laws
 // about peers cover, so those hold for it.
 
+import big { Integer }
+import xxh
 import ../gossip { Estimate, Misaddressed, Options, Peer, Receipt, is_at_or_before }
 import ./farewell { Farewell }
 import ./mass { Mass, Part }
@@ -14,6 +16,7 @@ pub type Member {
   patience: Patience,
   silences: Map<Text, Size>,  // Each neighbor, and the ticks since it was added or last heard from.
   leavers: Map<Text, Int>,    // Each name that it knows has left, and the run that said farewell.
+  turn: Integer,              // Its turn to leave, or until it does, the latest that it has heard.
   pub readonly has_left: Bool,
 }
   claim not @silences.has(@peer.name)
@@ -21,9 +24,9 @@ pub type Member {
   claim every name: Text {
     if @peer.is_dealing_with(name) { not @has_left and @is_live(name) }
   }
-  // A leaver is no neighbor, and no later run of it has been heard from.
+  // A leaver is no neighbor of a member that stays, and no later run of it has been heard from.
   claim every name, run in @leavers {
-    not @silences.has(name) and @peer.latest_from(name)?.run == run
+    (@has_left or not @silences.has(name)) and @peer.latest_from(name)?.run == run
   }
   // It loses track of no packet that it has accepted, even from a name that it forgets.
   claim every method {
@@ -35,6 +38,10 @@ pub type Member {
   }
   // Only leave changes whether it has left, and nothing changes its name, run or patience.
   claim every method except [leave] { @has_left == old @has_left }
+  // A leaver's turn is fixed, so two leavers always agree on which of them is first.
+  claim every method {
+    if old @has_left { @turn == old @turn }
+  }
   claim every method {
     @peer.name == old @peer.name and @peer.run == old @peer.run and @patience == old @patience
   }
@@ -69,8 +76,15 @@ pub fn Member.new(
   options: Options = Options {},
   patience: Patience = 20,
 ) -> Member {
-  peer = Peer(name, run, reading, options)
-  var member = Member { peer, patience, silences: Map(), leavers: Map(), has_left: false }
+  var member = Member {
+    peer: Peer(name, run, reading, options),
+    patience,
+    silences: Map(),
+    leavers: Map(),
+    turn: Integer.from_int(0),
+    has_left: false,
+  }
+
   for neighbor in neighbors { member.add_neighbor(neighbor) }
   member
 }
@@ -190,13 +204,18 @@ fn Member.is_silent(self, name: Str) -> Bool {
 // Takes this member out of the fleet, for the rest of its run. Keep it ticking and hearing for a
 // few ticks more, so that its farewells outlast any losses.
 pub fn Member.leave(edit self) {
-  claim @has_left and identical(self, Member { ..old self, peer: @peer, has_left: true })
+  claim @has_left
+    and identical(self, Member { ..old self, peer: @peer, turn: @turn, has_left: true })
   claim @peer.reading == old @peer.reading
   claim if old @has_left { identical(self, old self) }
 
   if @has_left { return }
   for name in @silences.keys() { @peer.write_off(name) }
   @has_left = true
+
+  // It goes after every leaver that it has heard from, since those may stop first. Otherwise the
+  // order is shuffled. In order of name, introductions would creep round a ring one member a tick.
+  @turn = @turn.add_int(1 + Int(xxh.xxh32(@peer.name)))
 }
 
 // Call this on a timer, and send the packets. There's one for each neighbor, in order of name.
@@ -211,6 +230,7 @@ pub fn Member.tick(edit self) -> List<Packet> {
       if Farewell.decode(packet.contents) returns decoded {
         decoded is some(farewell)
           and @is_own(farewell.message, packet.to)
+          and farewell.turn == @turn
           and @has_live_neighbors(farewell.neighbors)
       }
     }
@@ -236,7 +256,7 @@ pub fn Member.tick(edit self) -> List<Packet> {
   live = @live_names()
   messages.map(message => Packet {
     to: message.to,
-    contents: Farewell { message, neighbors: copy live }.encode(),
+    contents: Farewell { message, turn: @turn, neighbors: copy live }.encode(),
   })
 }
 
@@ -298,7 +318,15 @@ fn Member.hear_farewell(edit self, farewell: Farewell) -> Receipt fails Refusal 
   is_first = @leavers.get(message.from) != message.stamp.run
   if is_first { @peer.write_off(message.from) }
   @leavers[message.from] = message.stamp.run
-  _ = @silences.swap_remove(message.from)
+  if not @has_left and farewell.turn.compare(@turn) > 0 { @turn = farewell.turn }
+
+  // If two leavers dropped each other, nobody might join the neighbors of one to those of the
+  // other. So the first treats the second as staying, and hands its neighbors on to it.
+  if @has_left and farewell.comes_after(@turn, @peer.name) {
+    @silences[message.from] = 0
+  } else {
+    _ = @silences.swap_remove(message.from)
+  }
 
   if farewell.beside(@peer.name) is some((before, after)) {
     @add_neighbor(before)

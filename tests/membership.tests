@@ -2,6 +2,7 @@
 
 import gossip { Mass, Member, Packet }
 import random
+import xxh
 import ./fleet { Fleet, expect_settled_on, holds_only_its_own, listing, names }
 
 const patience = 2
@@ -14,13 +15,14 @@ data Model {
   who: Who,
   run: Int,
   has_left: Bool = false,
+  turn: Int = 0,
   silences: [Int?; 5] = [none; 5],
   knows_left: [Bool; 5] = [false; 5],
   newest: [Int?; 5] = [none; 5],
 }
 
-// A packet, with what the model expects it to say. Only a farewell has `named`.
-data Parcel { from: Who, to: Who, named: List<Int>?, contents: List<u8> }
+// A packet, with what the model expects it to say. Only a farewell has `named`, and a turn.
+data Parcel { from: Who, to: Who, named: List<Int>?, turn: Int, contents: List<u8> }
 
 fn Model.neighbors(self) -> List<Int> { [0, 1, 2, 3, 4].filter(who => @silences[who] is not none) }
 
@@ -40,6 +42,11 @@ fn Model.forget(edit self, who: Int) {
   @knows_left[who] = false
 }
 
+fn Model.leave(edit self) {
+  if not @has_left { @turn += 1 + Int(xxh.xxh32(names[@who])) }
+  @has_left = true
+}
+
 fn Model.tick(edit self) {
   if @has_left { return }
   for edit silence in @silences { silence = silence.map(ticks => ticks + 1) }
@@ -50,7 +57,9 @@ fn Model.hear(edit self, parcel: Parcel, at: Int) -> Bool {
   if @newest[parcel.from] is some(newest) and at <= newest { return false }
   @newest[parcel.from] = at
   @knows_left[parcel.from] = parcel.named is not none
-  @silences[parcel.from] = if parcel.named is none { 0 } else { none }
+  leaves_first = @has_left and (@turn, Int(@who)) < (parcel.turn, Int(parcel.from))
+  @silences[parcel.from] = if parcel.named is none or leaves_first { 0 } else { none }
+  if parcel.named is not none and not @has_left { @turn = max(@turn, parcel.turn) }
   if parcel.named is some(named) and named.find(@who) is some(place) {
     for step in [-1, 1] { @add(named[(place + step).floor_mod(named.size)]) }
   }
@@ -96,7 +105,7 @@ fn Trial.tick(edit self, from: Who) {
   live = model.neighbors().filter(who => model.is_live(who))
   for at, to in model.neighbors() {
     named = if model.has_left { live } else { none }
-    @parcels.push(Parcel { from, to, named, contents: packets[at].contents })
+    @parcels.push(Parcel { from, to, named, turn: model.turn, contents: packets[at].contents })
   }
 }
 
@@ -144,7 +153,7 @@ fn Trial.perform(edit self, step: Step) {
     }
     :leave(who) => {
       @members[who].leave()
-      @models[who].has_left = true
+      @models[who].leave()
     }
     :restart(who, neighbor) => @restart(who, neighbor)
   }

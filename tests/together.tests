@@ -134,9 +134,59 @@ test "two that were retired and came back are joined, though leavers think that 
   }
 
   fleet.retire(fringe, 20)
+  fleet.made.clear()  // With each other's old farewells, the two would meet the limit on old news.
   for name in fringe[..2] { fleet.start(name, 2, 50, [fleet.pick(core)]) }
   fleet.run(1)
 
   fleet.retire_anyhow(core)
   expect fleet.is_joined()
+}
+
+test "a leaver drops one that it had heard leave, which may be about to stop" {
+  (first, second) = each(("ash", "elm"), ("elm", "ash"))
+  var fleet = Fleet { rng: random.new(1) }
+  fleet.start(first, 1, 50, [second])
+  fleet.start(second, 1, 50, ["oak"])
+  fleet.members[first].leave()
+  fleet.run(1)
+  fleet.members[second].leave()
+  fleet.run(1)
+  expect fleet.listed_by(second) == "oak"
+}
+
+test "20 ticks are enough for a row of 200 or a mesh of 60 to leave at once" {
+  var fleet = Fleet { rng: random.new(1) }
+  is_row = each(true, false)
+  leavers = List.filled_by(if is_row { 200 } else { 60 }, who => "m{who.zero_pad(3)}")
+  for at, name in leavers {
+    fleet.start(name, 1, 50, if is_row { leavers[..at].last_items(1) } else { leavers })
+  }
+
+  fleet.start("ash", 1, 50, leavers.first_items(1))
+  fleet.start("yew", 1, 50, leavers.last_items(1))
+  fleet.run(1)
+  fleet.retire(leavers, 20)
+  expect fleet.listed_by("ash") == "yew" and fleet.listed_by("yew") == "ash"
+}
+
+test "when half of 2,000 leave at once, the rest are joined, and not by too many links or packets" {
+  set_time_limit(300s)
+  var fleet = Fleet { rng: random.new(1) }
+  names = fleet.shuffled_names(2000)
+  for name in names {
+    fleet.start(name, 1, 50, List.filled_by(4, _ => fleet.pick(names)))
+  }
+
+  fleet.run(2)
+
+  for name in names[..1000] { fleet.members[name].leave() }
+  for _ in 0..30 {
+    fleet.made.clear()
+    fleet.run(1)
+    expect fleet.made.size <= 120_000
+  }
+
+  for name in names[..1000] { fleet.stop(name) }
+  expect fleet.is_joined()
+  expect fleet.members.values().sum(member => member.neighbors().size) <= 60 * 1000
 }
