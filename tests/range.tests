@@ -1,0 +1,69 @@
+// A settled figure is never more than the tolerance outside the range of the fleet's readings.
+
+import gossip { Estimate, Message, Peer }
+import random
+import ./fleet { Fleet, expect_settled_on }
+
+fn expect_not_settled_outside(low: F64, high: F64, estimate: Estimate) {
+  if estimate is :settled(figure) { expect low <= figure <= high }
+}
+
+fn Fleet.run_within(edit self, low: F64, high: F64, ticks: Int) {
+  for _ in 0..ticks {
+    @made.clear()
+    @run(1)
+    for _, member in @members { expect_not_settled_outside(low, high, member.estimate()) }
+  }
+}
+
+test "a row that hangs off a mesh doesn't settle below every reading, until a reading is there" {
+  set_time_limit(300s)
+  var fleet = Fleet { rng: random.new(1) }
+  mesh = List.filled_by(10, who => "m{who}")
+  for name in mesh { fleet.start(name, 1, 100, mesh) }
+  for who in 0..20 {
+    fleet.start("r{who}", 1, 100, [if who == 0 { "m0" } else { "r{who - 1}" }])
+  }
+
+  fleet.run_within(99.99, 100.01, 10_000)
+
+  for _, edit member in fleet.members { member.set_reading(10) }
+  fleet.run_within(9.99, 100.01, 6)
+  expect fleet.members["r9"].estimate() is :unsettled(figure) and (figure + 60.0).abs() <= 0.1
+  fleet.run_within(9.99, 100.01, 10_000 - 6)
+  expect_settled_on(10.0, fleet.members.values())
+
+  fleet.members["r19"].set_reading(-2090)
+  fleet.run_within(-2090.01, 100.01, 10_000)
+  expect_settled_on(-60.0, fleet.members.values())
+}
+
+// The peers are a ring, and a name is a position.
+fn run_ring(edit peers: List<Peer>, rounds: Int) {
+  for _ in 0..rounds {
+    var messages = List<Message>()
+    for who, edit peer in peers {
+      messages.append(peer.share_among(["{(who + 39) % 40}", "{(who + 1) % 40}"]))
+    }
+
+    for message in messages {
+      _ = peers[message.to.to_int() else panic("a name is a position")].receive(message)
+    }
+
+    for peer in peers { expect_not_settled_outside(-0.01, 200.01, peer.estimate()) }
+  }
+}
+
+fn are_settled_on(average: F64, peers: [Peer]) -> Bool {
+  peers.all(peer => peer.estimate() is :settled(figure) and (figure - average).abs() <= 0.1)
+}
+
+test "a ring of peers doesn't settle below every reading when half of them drop to 0" {
+  var peers = List.filled_by(40, who => Peer("{who}", 1, if who < 20 { 200 } else { 0 }))
+  run_ring(edit peers, 3000)
+  expect are_settled_on(100.0, peers)
+
+  for edit peer in peers[..20] { peer.set_reading(0) }
+  run_ring(edit peers, 3000)
+  expect are_settled_on(0.0, peers)
+}
