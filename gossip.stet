@@ -415,6 +415,8 @@ pub spec fn Peer.learns_of_write_off(self, message: Message) -> Bool {
 // The figure that shares have to agree with, and how many in a row have.
 pub spec fn Peer.level(self) -> F64? { @streak.level }
 
+pub spec fn Peer.tolerance(self) -> F64 { @options.tolerance }
+
 pub spec fn Peer.agreements(self) -> Int { @streak.length }
 
 // Whether an amount has an average, and that's within the tolerance of this peer's level.

@@ -171,6 +171,19 @@ spec fn latest_agree(shares: [Mass], count: Int, level: F64?, tolerance: F64) ->
   }
 }
 
+// After any history, a settled figure is at most the tolerance below some reading that the fleet
+// has had, and at most the tolerance above some such reading.
+pub proof fn settles_only_within_range(network: Network, who: Size) {
+  require who < network.peers.size
+
+  spec peer = network.peers[who]
+
+  claim if peer.estimate() is :settled(figure) {
+    (any low in network.readings { F64(low) - figure <= peer.tolerance() })
+      and any high in network.readings { figure - F64(high) <= peer.tolerance() }
+  }
+}
+
 // However many of a sender's messages were lost, a new one leaves nothing in transit. That's unless
 // the sender has cancelled their account, or knows only of another run of the recipient.
 pub fn one_message_makes_up_for_all(edit sender: Peer, edit recipient: Peer) {

@@ -5,7 +5,11 @@ import ../gossip { Message, Options, Peer, have_distinct_names, is_at_or_before 
 
 // `sent` has every message that was ever sent. Any of them may arrive, at any time and any number
 // of times, or never. A peer that has died is just one that does nothing.
-pub type Network { pub readonly peers: List<Peer>, pub readonly sent: List<Message> }
+pub type Network {
+  pub readonly peers: List<Peer>,
+  pub readonly sent: List<Message>,
+  pub readonly readings: List<Int>,  // Every reading that any peer has ever had.
+}
   claim have_distinct_names(@peers)
   // No record and no message is of something that a peer has yet to do. Otherwise that peer's next
   // message could be taken for an old one, or it could refuse one that's meant for it.
@@ -57,13 +61,14 @@ pub fn Network.new(starts: [Start]) -> Network {
   }
 
   peers = starts.map(start => Peer(start.name, start.run, start.reading, start.options))
-  Network { peers, sent: [] }
+  Network { peers, sent: [], readings: starts.map(start => start.reading) }
 }
 
 pub fn Network.set_reading(edit self, who: Size, reading: Int) {
   require who < @peers.size
 
   @peers[who].set_reading(reading)
+  @readings.push(reading)
 }
 
 pub fn Network.share_with(edit self, who: Size, neighbor: Str) {
@@ -104,6 +109,7 @@ pub fn Network.restart(edit self, who: Size, run: Int, reading: Int, options: Op
   require who < @peers.size, run > @peers[who].run
 
   @peers[who] = Peer(@peers[who].name, run, reading, options)
+  @readings.push(reading)
 }
 
 // A peer leaves for good, though its messages may still arrive.

@@ -1,8 +1,8 @@
 // A settled figure is never more than the tolerance outside the range of the fleet's readings.
 
-import gossip { Estimate, Message, Peer }
+import gossip { Estimate, Member, Message, Options, Peer }
 import random
-import ./fleet { Fleet, expect_settled_on }
+import ./fleet { Fleet, expect_settled_on, names }
 
 fn expect_not_settled_outside(low: F64, high: F64, estimate: Estimate) {
   if estimate is :settled(figure) { expect low <= figure <= high }
@@ -66,4 +66,40 @@ test "a ring of peers doesn't settle below every reading when half of them drop 
   for edit peer in peers[..20] { peer.set_reading(0) }
   run_ring(edit peers, 3000)
   expect are_settled_on(0.0, peers)
+}
+
+type Who = Int where 0 <= it < 5
+type Change = read(Who, Bool) | all_read(Bool) | restart(Who, Bool) | leave(Who) | tick
+
+fn load(is_busy: Bool) -> Int {
+  if is_busy { 100 } else { 10 }
+}
+
+// One of a row of members that settle as readily as they can.
+fn hasty_member(who: Who, run: Int, reading: Int) -> Member {
+  Member(names[who], run, reading, names[..who].last_items(1), Options { settle_after: 1 })
+}
+
+test "whatever happens to members, none settles outside the range of the readings" (
+  first: [Bool; 5],
+  changes: List<Change>,
+) {
+  var fleet = Fleet { rng: random.new(1) }
+  for who, name in names { fleet.members[name] = hasty_member(who, 0, load(first[who])) }
+  fleet.run(100)
+
+  for run, change in changes {
+    match change {
+      :read(who, is_busy) => fleet.members[names[who]].set_reading(load(is_busy))
+      :all_read(is_busy) => for _, edit member in fleet.members {
+        member.set_reading(load(is_busy))
+      }
+      :restart(who, is_busy) =>
+        fleet.members[names[who]] = hasty_member(who, run + 1, load(is_busy))
+      :leave(who) => fleet.members[names[who]].leave()
+      :tick => {}
+    }
+
+    fleet.run_within(9.99, 100.01, 1)
+  }
 }
