@@ -2,6 +2,7 @@
 
 ## Open questions about the spec
 - **How much of a stranger is a forgotten name?** The member keeps their cancelled account, and its record of the last packet that it accepted. Without those, a repeated packet would bring a dead server back (rule 2), and adding a forgotten leaver would hand it weight (rule 11). So a forgotten name's old packets are still outdated, and if it's added again it gets packets, but no shares until it's heard from.
+- **What if no F64 is within the tolerance of the readings?** Above 2^53, rounding alone can put a figure outside their range, so rules 5 and 16 could clash. The ends of the range are rounded as the figure is, and such a fleet settles.
 - **How little weight is too little?** The caller chooses, as a fraction of the weight that a peer starts with.
 - **What is a reading?** A whole number, in a unit that the caller chooses, since sums of floats aren't exact.
 - **What if a peer dies?** The spec doesn't say, but its neighbors would pour weight into it until nobody had an estimate. So a caller can write off a silent neighbor. A member does that when its patience runs out, and with a bare peer, deciding when is the caller's job.
@@ -23,10 +24,12 @@
 13. A member sends nothing to a name that it has forgotten, until that name is its neighbor again.
 14. Forgetting one name leaves every other neighbor, its silence and its account as they were.
 15. Leaving together never splits a fleet, however many leave and however they're linked, if the leavers keep ticking and hearing, packets keep getting through, and no other limit in README.md applies.
+16. A settled figure is never more than the tolerance outside the range of all the readings that the fleet has ever had.
 
 ## Other rules
 - Links that work in only one direction may split a fleet. Such a link carries nothing once it's written off, even if everyone can still reach everyone the other way round.
 - Settled is a local sign: the peer's estimate has held still, and the shares that arrive have agreed with it, for several messages in a row. It takes no bound on the fleet's size, so in a long, thin fleet a settled estimate can be far off.
+- A peer goes by the range that it knows of: its own readings in this run, and the range in each message that it has accepted. That never narrows. A figure that's more than the tolerance outside it is given as unsettled, and is otherwise unaltered, as is the count of shares that agree.
 - Neighbors don't clear their totals, so a write-off or a restart undoes a link's whole history. That brings back readings from long ago if weight has been flowing round the fleet, as it does when peers call `share_with` for each neighbor in turn.
 - The tolerance is taken as given, and is never widened, even if it's finer than an F64 can show.
 - A share is rounded toward zero, and the sender keeps the remainder.

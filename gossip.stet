@@ -16,11 +16,13 @@ import ./src/link { Link }
 import ./src/mass
 import ./src/member
 import ./src/message
+import ./src/range
 import ./src/streak { Streak }
 
 pub type Mass = mass.Mass
 pub type Part = mass.Part
 pub type Message = message.Message
+pub type Range = range.Range
 pub type Stamp = message.Stamp
 
 // A Member is a Peer that looks after its own neighbors, and is what most programs should use.
@@ -46,7 +48,8 @@ pub type ShareCount = Int where it >= 1
 pub type Percent = Int where 1 <= it <= 100
 
 // What a peer can say about the fleet's average. It's unreliable while the peer holds too little
-// weight, and settled while the peer and the shares that reach it agree.
+// weight, and settled while the peer and the shares that reach it agree, on a figure that's within
+// the range of the readings.
 pub type Estimate = unreliable | unsettled(F64) | settled(F64)
 
 // One server's part in the average. Its caller chooses who to share with, and who to write off.
@@ -58,6 +61,7 @@ pub type Peer {
   links: Map<Text, Link>,
   messages_sent: Size,
   options: Options,
+  range: Range,  // Of all the readings that it has had, or heard of from others.
   streak: Streak,
 }
   // A peer holds exactly what it contributed, plus what it has received, less what it has sent.
@@ -69,6 +73,8 @@ pub type Peer {
   }
   // Only these change its level, or its count of shares that agree.
   claim every method except [receive, write_off, unsettle] { identical(@streak, old @streak) }
+  // Only these change its range.
+  claim every method except [set_reading, receive] { @range == old @range }
 
 // What became of a message. One that's repeated, or was overtaken by a later one, is outdated.
 pub type Receipt = accepted | outdated
@@ -93,6 +99,7 @@ pub fn Peer.new(name: Str, run: Int, reading: Int, options: Options = Options {}
   claim result.name == name and result.run == run and result.reading == reading
   claim identical(result.options, options) and result.links.is_empty()
   claim result.agreements() == 0 and result.level() is none
+  claim result.range == Range.of(reading)
 
   Peer {
     name,
@@ -102,16 +109,19 @@ pub fn Peer.new(name: Str, run: Int, reading: Int, options: Options = Options {}
     links: Map(),
     messages_sent: 0,
     options,
+    range: Range.of(reading),
     streak: Streak.new(),
   }
 }
 
 // Replaces this peer's reading. The difference spreads with its next shares.
 pub fn Peer.set_reading(edit self, reading: Int) {
-  claim identical(self, Peer { ..old self, reading, held: @held })
+  claim identical(self, Peer { ..old self, reading, held: @held, range: @range })
+  claim @range == (old @range).joined(Range.of(reading))
 
   @held = @held.plus(Mass.contributed(reading)).minus(Mass.contributed(@reading))
   @reading = reading
+  @range = @range.joined(Range.of(reading))
 }
 
 // Hands half of what this peer holds to a neighbor, and returns the message to send there.
@@ -217,6 +227,7 @@ fn Peer.hand_over(edit self, neighbor: Str, share: Mass) -> Message {
     total: link.sent,
     // Only its own write-off, or two ends that had told each other would never stop.
     is_write_off: link.is_written_off,
+    range: @range,
   }
 }
 
@@ -258,7 +269,15 @@ pub fn Peer.receive(edit self, message: Message) -> Receipt fails Misaddressed {
   }
 
   claim if succeeds and result == :accepted { @links.get(message.from)?.latest == message.stamp }
-  claim identical(self, Peer { ..old self, held: @held, links: @links, streak: @streak })
+  claim if succeeds and result == :accepted { @range == (old @range).joined(message.range) }
+  claim identical(self, Peer {
+    ..old self,
+    held: @held,
+    links: @links,
+    range: @range,
+    streak: @streak,
+  })
+
   claim every other: Text {
     other == message.from or @links.get(other) == (old @links).get(other)
   }
@@ -292,6 +311,7 @@ pub fn Peer.receive(edit self, message: Message) -> Receipt fails Misaddressed {
   knew_of_write_off = link.is_written_off_by_neighbor
   link.accept(message, @run)
   @held = @held.plus(link.balance().minus(before))
+  @range = @range.joined(message.range)
 
   // A share in a cancelled account isn't taken in, and one of this peer's own doesn't say what
   // anyone else estimates.
@@ -351,7 +371,11 @@ pub fn Peer.estimate(self) -> Estimate {
   claim (result is :unreliable) == (is_light or ratio is none)
   claim if result is :unsettled(figure) | :settled(figure) { identical(some(figure), ratio) }
   claim (result is :settled(_))
-    == (not is_light and @agreements() >= @options.settle_after and @agrees(@held))
+    == (not is_light
+      and @agreements() >= @options.settle_after
+      and @agrees(@held)
+      and ratio is some(figure)
+      and @range.admits(figure, @options.tolerance))
 
   if not @held.weighs_at_least(@options.min_weight_percent) { return :unreliable }
   average = @held.average() else return :unreliable
@@ -359,7 +383,10 @@ pub fn Peer.estimate(self) -> Estimate {
   // A new reading may have moved the estimate since the last share came.
   is_steady =
     @streak.length >= @options.settle_after and @streak.is_near(average, @options.tolerance)
-  if is_steady { :settled(average) } else { :unsettled(average) }
+
+  // After readings change, a whole stretch of a fleet can agree on a figure that overshoots.
+  is_possible = @range.admits(average, @options.tolerance)
+  if is_steady and is_possible { :settled(average) } else { :unsettled(average) }
 }
 
 // The claims are written in terms of these definitions, which are never compiled. They count steps.
@@ -415,6 +442,8 @@ pub spec fn Peer.learns_of_write_off(self, message: Message) -> Bool {
 // The figure that shares have to agree with, and how many in a row have.
 pub spec fn Peer.level(self) -> F64? { @streak.level }
 
+pub spec fn Peer.known_range(self) -> Range { @range }
+
 pub spec fn Peer.tolerance(self) -> F64 { @options.tolerance }
 
 pub spec fn Peer.agreements(self) -> Int { @streak.length }
@@ -467,13 +496,15 @@ pub spec fn Peer.is_current(self, message: Message) -> Bool {
 }
 
 // Whether the message has this peer's name and run and this sequence, is for the last run of its
-// recipient that this peer has heard from, and says whether this peer has that written off.
+// recipient that this peer has heard from, says whether this peer has that written off, and has
+// this peer's range.
 pub spec fn Peer.is_addressed(self, message: Message, sequence: Int) -> Bool {
   message.from == @name
     and message.stamp.run == @run
     and message.stamp.sequence == sequence
     and message.to_run == @latest_from(message.to)?.run
     and message.is_write_off == @has_written_off(message.to)
+    and message.range == @range
 }
 
 pub spec fn Peer.has_whole_total(self, message: Message) -> Bool {

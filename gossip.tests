@@ -239,6 +239,13 @@ test "the largest and smallest readings have an exact average" {
   expect is_settled_at(ann, -0.5) and is_settled_at(bob, -0.5)
 }
 
+test "peers settle on a reading that they share, even if no F64 is within the tolerance of it" {
+  reading = each(Int.max_value(), Int.min_value() + 1, (1 << 53) + 1, (1 << 53) + 3, (1 << 60) - 1)
+  var ann = Peer("ann", 1, reading), bob = Peer("bob", 1, reading)
+  exchange(edit ann, edit bob, 15)
+  expect ann.estimate() == :settled(F64(reading))
+}
+
 test "writing off a dead neighbor takes its reading out, and brings back what was sent to it" {
   var ann = Peer("ann", 1, 10), bob = Peer("bob", 1, 20), cal = Peer("cal", 1, 90)
   for _ in 0..60 {

@@ -1,7 +1,7 @@
 // A fleet of any size on a network that may do anything but forge a message. Its claims hold after
 // any history, since each thing that can happen is a method, and has to keep them.
 
-import ../gossip { Message, Options, Peer, have_distinct_names, is_at_or_before }
+import ../gossip { Message, Options, Peer, Range, have_distinct_names, is_at_or_before }
 
 // `sent` has every message that was ever sent. Any of them may arrive, at any time and any number
 // of times, or never. A peer that has died is just one that does nothing.
@@ -19,6 +19,9 @@ pub type Network {
   claim every message in @sent {
     every peer in @peers { is_from_past(message, peer) }
   }
+  // Each end of every range is a reading that some peer has had.
+  claim every peer in @peers { has_ends_among(peer.known_range(), @readings) }
+  claim every message in @sent { has_ends_among(message.range, @readings) }
   // The newest message on a link has all that its sender counts as sent there, unless the sender
   // has since heard of a new run of the recipient.
   claim every at, message in @sent {
@@ -41,6 +44,10 @@ pub spec fn is_newest_on_link(sent: [Message], at: Int) -> Bool {
   0 <= at < sent.size and every later in at + 1..sent.size {
     sent[later].from != sent[at].from or sent[later].to != sent[at].to
   }
+}
+
+spec fn has_ends_among(range: Range, readings: [Int]) -> Bool {
+  readings.has(range.lowest) and readings.has(range.highest)
 }
 
 spec fn is_no_later_run(a: Int?, b: Int?) -> Bool {

@@ -1,6 +1,7 @@
 import codec
 import ./mass { Mass }
 import ./message { Stamp }
+import ./range { Range }
 
 fn naming(take neighbors: List<Text>) -> Farewell {
   message = Message {
@@ -10,6 +11,7 @@ fn naming(take neighbors: List<Text>) -> Farewell {
     to_run: 1,
     total: Mass.zero(),
     is_write_off: true,
+    range: Range { lowest: 10, highest: 100 },
   }
 
   Farewell { message, turn: Integer.from_int(7), neighbors }
@@ -50,8 +52,8 @@ test "a farewell that's cut short or has bytes after it is refused" {
 }
 
 const sample_hex =
-  "83162c31439fd786610ac60db815ef492d96b2c5436173688207642bd302192c01437965770182949119"
-    + "ce41304130014137624361736843656c6d"
+  "83162c31439fd787610ac60db815ef492d96b2c50ef6436173688207642bd302192c01437965770182949119"
+    + "ce4130413001820b23a6850a18644137624361736843656c6d"
 
 // Members of different builds have to read each other's. A round trip can't show that.
 test "a farewell from an earlier build reads back, and is written the same way" {
@@ -60,7 +62,7 @@ test "a farewell from an earlier build reads back, and is written the same way" 
   expect naming(["ash", "elm"]).encode() == packet
 }
 
-test "a farewell from a build that had no turns is refused" {
+test "a farewell from a build that had no turns or ranges is refused" {
   hex = "82162c9fd786610ac60db815ef492d96b2c5436173688207642bd302192c01437965770182949119"
     + "ce4130413001624361736843656c6d"
   packet = codec.from_hex(hex) else panic("it's hex")

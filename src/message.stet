@@ -2,6 +2,7 @@
 
 import bytes { Bytes }
 import ./mass { Mass }
+import ./range { Range }
 
 // A message carries everything that its sender has ever handed to its recipient, and not just the
 // newest share, so only the latest one has to arrive.
@@ -14,6 +15,7 @@ pub data Message {
   // Whether the sender had the recipient written off. This has no default, so that a packet from a
   // build that can't cancel its end of an account is refused.
   is_write_off: Bool,
+  range: Range,  // Of all the readings that the sender has had or heard of.
 }
 
 // Puts one sender's messages in order: by its run, and then by their sequence within that run.

@@ -15,6 +15,7 @@ fn sample() -> Message {
     to_run: run,
     total: Mass.contributed(-730),
     is_write_off: true,
+    range: Range { lowest: -730, highest: 1200 },
   }
 }
 
@@ -28,9 +29,9 @@ test "an ordinary message fits easily in a datagram" { expect sample().encode().
 
 // A whole fleet has to be upgraded together if the bytes change. A round trip can't show that.
 test "a packet from an earlier build reads back, and is written the same way" {
-  hex = "86610ac60db815ef492d96b2c543626f628207642bd31d00505c18a3011a40420f43"
-    + "616e6e1d00505c18a30182949119ce58182d31333436363132333137333830373937"
-    + "3236373936383054313834343637343430373337303935353136313601"
+  hex = "87610ac60db815ef492d96b2c50ef643626f628207642bd31d00505c18a3011a40420f4361"
+    + "6e6e1d00505c18a30182949119ce58182d3133343636313233313733383037393732363739"
+    + "36383054313834343637343430373337303935353136313601820b23a68539d90219b004"
   packet = codec.from_hex(hex) else panic("it's hex")
   expect Message.decode(packet) == sample()
   expect sample().encode() == packet
@@ -40,6 +41,14 @@ test "a packet from a build that couldn't tell of a write-off is refused" {
   hex = "85610ac60db815ef492d9643626f628207642bd31d00505c18a3011a40420f43"
     + "616e6e1d00505c18a30182949119ce58182d3133343636313233313733383037"
     + "393732363739363830543138343436373434303733373039353531363136"
+  packet = codec.from_hex(hex) else panic("it's hex")
+  expect Message.decode(packet) is none
+}
+
+test "a packet from a build that had no ranges is refused" {
+  hex = "86610ac60db815ef492d96b2c543626f628207642bd31d00505c18a3011a40420f43"
+    + "616e6e1d00505c18a30182949119ce58182d31333436363132333137333830373937"
+    + "3236373936383054313834343637343430373337303935353136313601"
   packet = codec.from_hex(hex) else panic("it's hex")
   expect Message.decode(packet) is none
 }

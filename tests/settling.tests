@@ -1,7 +1,7 @@
 // Hands a peer shares of exact sizes, to see just when it has an estimate and calls that settled.
 
 import big { Integer }
-import gossip { Mass, Message, Options, Peer, Stamp }
+import gossip { Mass, Message, Options, Peer, Range, Stamp }
 
 // An amount in thousandths of a unit, rounded away from zero.
 fn thousandths(value: Int, weight: Int) -> Mass {
@@ -25,6 +25,7 @@ fn Listener.new(take peer: Peer) -> Listener {
     to_run: none,
     total: thousandths(0, 0),
     is_write_off: false,
+    range: Range { lowest: -1000, highest: 1000 },
   }
 
   Listener { peer, last }
@@ -73,6 +74,22 @@ test "a share doesn't count if the peer's own average was elsewhere when it came
   ann.hear(thousandths(0, 1000))
   ann.peer.set_reading(0)
   expect ann.peer.estimate() == :unsettled(0.0)
+}
+
+test "a figure is settled at the tolerance outside the range, and further out is just unsettled" {
+  var ann = Listener(Peer("ann", 1, 0, Options { tolerance: 1.0, settle_after: 1 }))
+  ann.last.range = Range { lowest: -4, highest: 4 }
+  side = each(1, -1)
+  ann.hear(thousandths(side * 10_000, 1000))
+  ann.hear(thousandths(side * 5000, 1000))
+  expect ann.peer.estimate() == :settled(F64(side) * 5.0)
+  ann.hear(thousandths(side * 6000, 1000))
+  expect ann.peer.estimate() == :unsettled(F64(side) * 5.25)
+
+  // A reading widens the range for good, even if it's replaced at once.
+  ann.peer.set_reading(side * 5)
+  ann.peer.set_reading(0)
+  expect ann.peer.estimate() == :settled(F64(side) * 5.25)
 }
 
 test "an empty share counts neither for settling nor against it" {
