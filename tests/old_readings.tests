@@ -65,3 +65,22 @@ test "200 members that each named 8 at random stay near 10 when one leaves" {
   fleet.lose("m000", :departure, [])
   fleet.expect_to_stay_near_ten(10.0, 30)
 }
+
+type Who = Int where 0 <= it < 6
+
+// Each pair is a member and one that it names.
+test "no old reading comes back, whatever the links are and whichever ends named them" (
+  links: List<(Who, Who)>,
+  old_readings: [i16; 6],
+  lost: Who,
+  loss: Loss,
+) {
+  named = List.filled_by(6, who => links.filter(link => link.0 == who).map(link => name_at(link.1)))
+  var fleet = Fleet { rng: random.new(1) }
+  for who in 0..6 { fleet.start(name_at(who), 1, old_readings[who], named[who]) }
+  fleet.run(5)
+  fleet.run_at(10, 250)
+
+  fleet.lose(name_at(lost), loss, named[lost])
+  fleet.expect_to_stay_near_ten(0.1, 30)
+}
