@@ -30,7 +30,7 @@
 - Links that work in only one direction may split a fleet. Such a link carries nothing once it's written off, even if everyone can still reach everyone the other way round.
 - Settled is a local sign: the peer's estimate has held still, and the shares that arrive have agreed with it, for several messages in a row. It takes no bound on the fleet's size, so in a long, thin fleet a settled estimate can be far off.
 - A peer goes by the range that it knows of: its own readings in this run, and the range in each message that it has accepted. That never narrows. A figure that's more than the tolerance outside it is given as unsettled, and is otherwise unaltered, as is the count of shares that agree.
-- Neighbors don't clear their totals, so a write-off or a restart undoes a link's whole history. That brings back readings from long ago if weight has been flowing round the fleet, as it does when peers call `share_with` for each neighbor in turn.
+- Neighbors don't clear their totals, so a write-off or a restart undoes a link's whole history. That brings back readings from long ago if weight has been flowing round the fleet, as it does when peers call `share_with` for each neighbor in turn. Among members, it takes a link that missed some of their shares: one that was made later, or was cancelled for a while.
 - The tolerance is taken as given, and is never widened, even if it's finer than an F64 can show.
 - A share is rounded toward zero, and the sender keeps the remainder.
 - A neighbor that's listed twice in `share_among` gets two shares. One whose account is cancelled gets none, and its part stays with the sender.
@@ -42,7 +42,7 @@
 - A peer that restarts forgets its write-offs, and those that it was told of. So a link that's still down in one direction takes in shares again, until it's written off or the peer is told anew.
 - A peer's weight can be negative for a while after a write-off or a restart. It then has no reliable estimate.
 - A peer that restarts with the same run is ignored by each neighbor until it has sent more messages than it had when that neighbor last heard from it.
-- A member's tick counts one more tick of silence for each neighbor, writes off those that have been silent for longer than the patience, and shares among them all. The sender of any accepted packet but a farewell is a neighbor, with no silence.
+- A member's tick counts one more tick of silence for each neighbor, writes off those that have been silent for longer than the patience, and shares among them all. The first tick of its run has the same packets, but hands nothing over. The sender of any accepted packet but a farewell is a neighbor, with no silence.
 - Adding itself, a present neighbor or a name that it knows has left changes nothing in a member, whether the caller or a farewell does the adding. That's a limit by the owner's decision, since the caller can forget the name and add it. It splits a fleet only if the restarted name doesn't add the member either: because it thinks in turn that the member has left, or only got an earlier farewell that didn't yet name the member.
 - A leaver's tick has a farewell for each neighbor, silent or live, which names the live ones in order. It counts no silence, but still gains and drops neighbors.
 - A member that accepts a farewell drops the leaver, and sends it nothing more until it accepts an ordinary packet from a higher run, or forgets the leaver and it's a neighbor again. If the farewell names the member, it adds the names on either side of its own, with the last next to the first.

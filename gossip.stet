@@ -196,6 +196,27 @@ pub fn Peer.share_among(edit self, neighbors: [Text]) -> List<Message> {
   messages
 }
 
+// Returns a message for each of these neighbors, in order, and hands them nothing. Only a Member
+// needs this.
+internal fn Peer.greet(edit self, neighbors: [Text]) -> List<Message> {
+  claim @reading == old @reading
+  claim @has_only_sent_since(old self) and @has_handed_nothing_since(old self)
+  claim result.size == neighbors.size and @messages_sent == old @messages_sent + neighbors.size
+  claim every at, message in result {
+    message.to == neighbors[at]
+      and @is_addressed(message, old @messages_sent + at + 1)
+      and @has_whole_total(message)
+  }
+
+  claim every other: Text {
+    neighbors.has(other) or @links.get(other) == (old @links).get(other)
+  }
+
+  var messages = List<Message>()
+  for neighbor in neighbors { messages.push(@hand_over(neighbor, Mass.zero())) }
+  messages
+}
+
 fn Peer.hand_over(edit self, neighbor: Str, share: Mass) -> Message {
   claim @is_current(result) and result.to == neighbor
   claim @messages_sent == old @messages_sent + 1 and @has_only_sent_since(old self)
@@ -548,6 +569,13 @@ pub spec fn Peer.has_handed_out(self, before: Peer, recipients: [Text], ways: In
         @sent_to(to, part) - before.sent_to(to, part)
           == recipients.count_of(to) * before.portion(to, ways, part)
       }
+  }
+}
+
+pub spec fn Peer.has_handed_nothing_since(self, before: Peer) -> Bool {
+  every part: Part {
+    @held.steps(part) == before.held.steps(part)
+      and every to: Text { @sent_to(to, part) == before.sent_to(to, part) }
   }
 }
 

@@ -68,6 +68,7 @@ pub type Event =
   | read(Int)
   | share(Text)
   | broadcast(List<Text>)
+  | greet(List<Text>)
   | receive(Message)
   | write_off(Text)
   | unsettle
@@ -93,6 +94,7 @@ pub fn stale_changes_nothing(
       :read(reading) => peer.set_reading(reading)
       :share(neighbor) => _ = peer.share_with(neighbor)
       :broadcast(neighbors) => _ = peer.share_among(neighbors)
+      :greet(neighbors) => _ = peer.greet(neighbors)
       :receive(message) => _ = peer.receive(message) catch _ { continue }
       :write_off(neighbor) => peer.write_off(neighbor)
       :unsettle => peer.unsettle()
@@ -132,6 +134,7 @@ pub fn settles_only_on_agreement(
       :read(reading) => peer.set_reading(reading)
       :share(neighbor) => _ = peer.share_with(neighbor)
       :broadcast(neighbors) => _ = peer.share_among(neighbors)
+      :greet(neighbors) => _ = peer.greet(neighbors)
       :receive(message) => {
         spec opinion = peer.opinion_in(message)
         spec starts_again = peer.learns_of_write_off(message)

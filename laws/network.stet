@@ -90,6 +90,12 @@ pub fn Network.share_among(edit self, who: Size, neighbors: [Text]) {
   @sent.append(@peers[who].share_among(neighbors))
 }
 
+pub fn Network.greet(edit self, who: Size, neighbors: [Text]) {
+  require who < @peers.size
+
+  @sent.append(@peers[who].greet(neighbors))
+}
+
 // Hands a peer any message that was ever sent, even one that's for another.
 pub fn Network.deliver(edit self, at: Size, who: Size) {
   require at < @sent.size, who < @peers.size

@@ -11,6 +11,7 @@ pub type Event =
   | read(Size, Int)
   | share(Size, Text)
   | broadcast(Size, List<Text>)
+  | greet(Size, List<Text>)
   | deliver(Size, Size)
   | write_off(Size, Text)
   | unsettle(Size)
@@ -52,6 +53,7 @@ fn happen(edit network: Network, deaf: Size, other: Size, event: Event) {
     :read(who, reading) if who < size => network.set_reading(who, reading)
     :share(who, neighbor) if who < size => network.share_with(who, neighbor)
     :broadcast(who, neighbors) if who < size => network.share_among(who, neighbors)
+    :greet(who, neighbors) if who < size => network.greet(who, neighbors)
     :deliver(who, at) if who < size and at < network.sent.size => {
       is_lost = who == deaf and network.sent[at].from == network.peers[other].name
       if not is_lost {

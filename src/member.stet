@@ -17,6 +17,7 @@ pub type Member {
   silences: Map<Text, Size>,  // Each neighbor, and the ticks since it was added or last heard from.
   leavers: Map<Text, Int>,    // Each name that it knows has left, and the run that said farewell.
   turn: Integer,              // Its turn to leave, or until it does, the latest that it has heard.
+  has_ticked: Bool,
   pub readonly has_left: Bool,
 }
   claim not @silences.has(@peer.name)
@@ -82,6 +83,7 @@ pub fn Member.new(
     silences: Map(),
     leavers: Map(),
     turn: Integer.from_int(0),
+    has_ticked: false,
     has_left: false,
   }
 
@@ -246,9 +248,12 @@ pub fn Member.tick(edit self) -> List<Packet> {
 
   @count_silences()
 
-  // With share_with for each in turn, weight would flow round the fleet and pile up in the
-  // accounts, and a write-off would bring back readings from long ago.
-  messages = @peer.share_among(@neighbor_names())
+  // Unless all its neighbors get the same shares, weight flows round the fleet and stays in the
+  // accounts, and a write-off brings back readings from long ago. So it shares among them all at
+  // once, and not in its first tick, before it has heard from those that named it.
+  names = @neighbor_names()
+  messages = if @has_ticked { @peer.share_among(names) } else { @peer.greet(names) }
+  @has_ticked = true
   if not @has_left {
     return messages.map(message => Packet { to: message.to, contents: message.encode() })
   }

@@ -182,6 +182,7 @@ test "a silent neighbor gets a farewell, but isn't named in one until the leaver
 
 test "the first farewell of a run unsettles a member, even after a write-off, and no later one does" {
   var ash = Member("ash", 1, 10, []), elm = Member("elm", 1, 10, ["ash"])
+  pass(edit elm, edit ash)  // A first tick has no share.
   for run in [1, 2] {
     var yew = Member("yew", run, 10, ["ash"])
     if each(true, false) {

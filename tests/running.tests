@@ -1,7 +1,7 @@
 // How a member finds its neighbors, shares with them and writes them off.
 
 import gossip { Member, Message, Options, Peer }
-import ./fleet { expect_settled_on, listing, row }
+import ./fleet { expect_settled_on, holds_only_its_own, listing, row }
 
 test "a newcomer joins a running fleet by naming one member" {
   var fleet = row(each(1..4))
@@ -34,11 +34,21 @@ test "a death splits a row, until a member adds a neighbor across the gap" {
   fleet.expect_to_settle_on(42.5)
 }
 
-test "a member's packets are the messages that a peer would send, in order of name" {
+test "a member's first tick hands over nothing, even to a neighbor that it has heard from" {
+  var ash = Member("ash", 1, 10, []), elm = Member("elm", 1, 20, ["ash"])
+  expect ash.hear(elm.tick()[0].contents) == :accepted and listing(ash) == "elm"
+  expect elm.hear(ash.tick()[0].contents) == :accepted
+  expect holds_only_its_own(ash) and holds_only_its_own(elm)
+}
+
+test "a member's later packets are the messages that a peer would send, in order of name" {
   var member = Member("elm", 7, 10, ["oak", "ash"]), peer = Peer("elm", 7, 10)
+  expect member.tick().map(packet => packet.to) == ["ash", "oak"]
   for _ in 0..2 {
+    var messages = peer.share_among(["ash", "oak"])
+    for edit message in messages { message.stamp.sequence += 2 }  // For the member's first tick.
     expect member.tick().map(packet => (packet.to, packet.contents))
-      == peer.share_among(["ash", "oak"]).map(message => (message.to, message.encode()))
+      == messages.map(message => (message.to, message.encode()))
     expect member.held() == peer.held and member.estimate() == peer.estimate()
   }
 }
@@ -70,7 +80,7 @@ test "adding itself or a present neighbor changes nothing, even if that one is s
 test "a member's options decide when it's settled" {
   var ash = Member("ash", 1, 10, [], Options { settle_after: 1 })
   var elm = Member("elm", 1, 10, ["ash"])
-  for _ in 0..2 { _ = ash.hear(elm.tick()[0].contents) }
+  for _ in 0..3 { _ = ash.hear(elm.tick()[0].contents) }
   expect ash.estimate() == :settled(10.0)
 }
 
