@@ -6,7 +6,7 @@
 - **How little weight is too little?** The caller chooses, as a fraction of the weight that a peer starts with.
 - **What is a reading?** A whole number, in a unit that the caller chooses, since sums of floats aren't exact.
 - **What if a peer dies?** The spec doesn't say, but its neighbors would pour weight into it until nobody had an estimate. So a caller can write off a silent neighbor. A member does that when its patience runs out, and with a bare peer, deciding when is the caller's job.
-- **What if a peer restarts?** Nothing is saved. It starts again under the same name with a higher run number, and its neighbors cancel their accounts with the old run.
+- **What if a peer restarts?** The package saves nothing. It starts again under the same name with a higher run number, and its neighbors cancel their accounts with the old run. A restarted member knows only the neighbors that it's given and those that send to it.
 
 ## Rules that must always hold
 1. The value and weight that peers hold, plus what's in transit, add up exactly to what was contributed: each peer's latest reading, and one unit of weight each.

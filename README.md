@@ -72,7 +72,7 @@ That prints `the average is 32.5`. `stet run demo/main.stet` runs five members o
 - **A dead server's reading stays in the average until all its neighbors have written it off or forgotten it,** and until then estimates can be well off. Unless they forget it, they keep it as a silent neighbor and keep sending to it, so that the link heals if it's alive. A member keeps a small record of every name that it has dealt with, even a forgotten one, so that its old packets stay outdated.
 - **A write-off by either end is enough,** so a link may fail in one direction. The end that hears nothing writes the other off, and its messages say so. Once one arrives, the account is cancelled at both ends, and neither hands the other anything. When messages get through both ways again, the link heals within two rounds. Until then it carries nothing either way, so if the other links don't join up the fleet, each part settles on its own average.
 - **A fleet can move to members one server at a time.** Their ordinary packets are a `Peer`'s messages. But a packet from a build before messages told of write-offs is refused, so a fleet that old has to be upgraded together.
-- **After a restart, use the same name and a higher `run`.** That goes for a server that has left, too. Nothing needs saving. Noticing a death or a restart takes messages in both directions on a link.
+- **After a restart, use the same name and a higher `run`.** That goes for a server that has left, too. **Give it the neighbors that it last listed,** so save the names from `neighbors()` when they change. A restarted member knows only those that it's given and those that send to it, and departures may have changed its links since it first started. Noticing a death or a restart takes messages in both directions on a link.
 - **Settled is a local sign.** A peer can't know of a change that hasn't reached it, so in a long, thin fleet it can settle anywhere in the range of the readings: in a ring of 40 with 0 on one side and 100 on the other, some settle on 0 at first. An unsettled estimate can overshoot the range of the readings just after a change. A peer that has heard from nobody never settles, so nor does a fleet of one.
 - **Peers are trusted.** A forged or damaged message can make the average anything, so use a transport that checks who sent a packet and that it's intact.
 
@@ -86,6 +86,7 @@ A member forgets only when it's told to, and tells nobody, so call `forget` on e
 Each part then settles on its own average, and nothing tells it so. `add_neighbor` across the gap joins them again, after `forget` if the member knows that name has left.
 - **Deaths.** A server that dies introduces nobody, so give the fleet enough links to survive that.
 - **Forgetting.** It introduces nobody either, and two running members that forget each other lose their link.
+- **Restarts with other neighbors.** A link is lost if both of its ends restart without it before either hears from the other, as when two that a farewell introduced restart together with the neighbors that they first had.
 - **Leavers that stop too soon.** To a neighbor that gets no farewell, the leaver has died. Neighbors that leave together may also stop before they've passed on each other's introductions.
 - **Neighbors that a leaver has as silent.** It doesn't name them, even if they're alive.
 - **Links that work in only one direction,** or not at all, including those that a farewell introduces. Two in a ring split it, even if everyone can still reach everyone the other way round.
