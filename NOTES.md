@@ -13,7 +13,7 @@
 2. A repeated or outdated message changes nothing, whatever it says of a write-off.
 3. A later message makes up for all the earlier ones that were lost, unless its sender has taken those back by a write-off.
 4. A peer that holds too little weight says that it has no reliable estimate.
-5. If readings hold still and messages keep getting through, every peer that holds enough weight comes to the true average, and settles, however unevenly peers share. That needs a tolerance that's above 0 and above a trillionth of the average. A fleet of one has the true average, but never settles.
+5. If readings hold still and messages keep getting through, every peer that holds enough weight comes to the true average, and settles, however unevenly peers share. A member is sure to count only if its neighbors hear from it within their patience. Settling needs a tolerance that's above 0 and above a trillionth of the average. A fleet of one has the true average, but never settles.
 6. A peer never calls itself settled without hearing others agree, and stops when it hears one disagree.
 7. A write-off by either end is enough. Once the end that hears nothing has written the other off, and one later message of its own has arrived, a link that's down in one direction holds none of the fleet's value or weight.
 8. When messages get through both ways again, a link heals within two rounds, with no other call, even if each end had written the other off.

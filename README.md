@@ -67,6 +67,7 @@ That prints `the average is 32.5`. `stet run demo/main.stet` runs five members o
 
 ## Running a fleet
 - **Give each member a few neighbors.** Every member has to be reachable from every other, and neighbors chosen at random make a large fleet settle much sooner. In one trial, 20,000 peers with 8 each, losing 30% of their messages, settled within 40 rounds, apart from 0.2% that were short of weight.
+- **A member is sure to count only if its neighbors hear from it within their patience.** They can't tell slow from dead, so otherwise they may settle without its reading, though nothing is lost. Patience is counted in a member's own ticks. So if timers differ, give each member a patience that covers the longest wait for its slowest neighbor: that neighbor's period, times one more than the packets that may be lost in a row, plus any delay. For a neighbor that ticks once to its 30, 40 will do if nothing is lost, and 100 allows for two losses in a row. A death then takes that much longer to notice.
 - **To retire a server, call `leave`, and keep it ticking and hearing for a while.** One farewell is enough for each neighbor, so if 30% of packets are lost, ten ticks miss about one neighbor in 170,000. Allow more if neighbors leave together, since they pass introductions along one tick at a time. That also adds more neighbors: when half of 20,000 members with 8 each left at once, the rest were left with about 30 each.
 - **A farewell names all of the leaver's live neighbors,** so it's larger than an ordinary packet, which is about 100 bytes. With 80 names of 13 bytes it's 1,200 bytes, and the transport has to carry it whole.
 - **A dead server's reading stays in the average until all its neighbors have written it off or forgotten it,** and until then estimates can be well off. Unless they forget it, they keep it as a silent neighbor and keep sending to it, so that the link heals if it's alive. A member keeps a small record of every name that it has dealt with, even a forgotten one, so that its old packets stay outdated.

@@ -1,7 +1,8 @@
 // How a member finds its neighbors, shares with them and writes them off.
 
 import gossip { Member, Message, Options, Peer }
-import ./fleet { expect_settled_on, holds_only_its_own, listing, row }
+import random
+import ./fleet { Fleet, expect_settled_on, holds_only_its_own, listing, row }
 
 test "a newcomer joins a running fleet by naming one member" {
   var fleet = row(each(1..4))
@@ -102,4 +103,30 @@ test "a member refuses a packet that's damaged or for another, and is none the w
   expect ash.hear(packet) fails :misaddressed(:other_peer("fir"))
   expect ash.hear(packet[1..]) fails :unreadable
   expect ash == before
+}
+
+// The last case is a limit that README.md gives.
+test "a member that ticks once to its neighbor's 30 counts, if that has a patience of 30 or more" {
+  (patience, counts) = each((40, true), (30, true), (20, false))
+  var fleet = Fleet { rng: random.new(1) }
+  for who in 0..6 {
+    fleet.members["{who}"] = Member("{who}", 1, 10, ["{(who + 1) % 6}"], patience: patience)
+  }
+
+  var slow = Member("slow", 1, 80, ["0"], patience: patience)
+  phase = each(0, 15, 29)
+  for tick in 0..3000 {
+    if tick % 30 == phase { _ = fleet.members["0"].hear(slow.tick()[0].contents) }
+    fleet.made.clear()
+    fleet.run(1)
+    for (_, packet) in fleet.made {
+      if packet.to == "slow" { _ = slow.hear(packet.contents) }
+    }
+  }
+
+  if counts {
+    expect_settled_on(20.0, fleet.members.values() + [slow])
+  } else {
+    expect slow.estimate() is not :settled(_)
+  }
 }
