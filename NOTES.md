@@ -1,7 +1,6 @@
 # Notes
 
 ## Open questions about the spec
-- **How much of a stranger is a forgotten name?** The member keeps their cancelled account, and its record of the last packet that it accepted. Without those, a repeated packet would bring a dead server back (rule 2), and adding a forgotten leaver would hand it weight (rule 11). So a forgotten name's old packets are still outdated, and if it's added again it gets packets, but no shares until it's heard from.
 - **What if no F64 is within the tolerance of the readings?** Above 2^53, rounding alone can put a figure outside their range, so rules 5 and 16 could clash. The ends of the range are rounded as the figure is, and such a fleet settles.
 - **How little weight is too little?** The caller chooses, as a fraction of the weight that a peer starts with.
 - **What is a reading?** A whole number, in a unit that the caller chooses, since sums of floats aren't exact.
@@ -52,5 +51,6 @@
 - A member refuses a packet that's from its own name. It's never its own neighbor, so it could never write that account off.
 - A member forgets a name only when it's told to, and tells nobody. A forgotten neighbor isn't listed, gets no packets, and isn't counted when the member splits what it holds.
 - Forgetting a live neighbor cancels their account at once and unsettles the member, even if the account was already cancelled. Forgetting a silent one, or a name that it knows has left, changes neither what it holds nor its estimate.
-- A forgotten name is a stranger again: the caller or a farewell can add it, or it can join by sending a packet. A write-off of it stands until it's heard from, so if it's added and stays silent, the member isn't unsettled a second time.
+- A forgotten name is a stranger again: the caller or a farewell can add it, or it can join by sending a packet. A write-off of it stands until it's heard from, so if it's added it gets packets but no shares, and if it stays silent, the member isn't unsettled a second time.
+- A member keeps its record of the last packet from a forgotten name, by the owner's decision. So that name's old packets are still outdated, and a new server that takes the name needs a higher run, as a restart does.
 - Forgetting itself or a stranger changes nothing in a member, and nor does any forgetting once it has left.

@@ -81,6 +81,7 @@ That prints `the average is 32.5`. `stet run demo/main.stet` runs five members o
 A member forgets only when it's told to, and tells nobody, so call `forget` on each member that it concerns. It's harmless on one that never met the name.
 - **Forget a server that you know is gone for good.** Otherwise its neighbors send to it for ever, and count it in each split, which slows settling. You needn't wait for it to go silent. But a packet of its that's still on its way, or a farewell that names it, makes it a neighbor again, so forget it again if it turns up in `neighbors()`.
 - **Forget a retired server before you add it again,** if it has come back knowing nobody. Wait until its old run has stopped, since one more farewell marks it as having left. A forgotten name that's added gets packets at once, and shares once it's heard from.
+- **A new server that takes a forgotten name needs a higher `run`,** as a restart does. Otherwise its packets are taken for old ones, and nothing tells it so.
 - **Don't forget a name just because it's silent.** The link may only be down, and if both ends forget each other, it never heals. Nor does forgetting keep a running server out, since it joins again with its next packet.
 
 ### What can still split a fleet
