@@ -99,7 +99,7 @@ pub fn Peer.new(name: Str, run: Int, reading: Int, options: Options = Options {}
   claim result.name == name and result.run == run and result.reading == reading
   claim identical(result.options, options) and result.links.is_empty()
   claim result.agreements() == 0 and result.level() is none
-  claim result.range == Range.of(reading)
+  claim result.range.lowest == reading and result.range.highest == reading
 
   Peer {
     name,
@@ -117,7 +117,7 @@ pub fn Peer.new(name: Str, run: Int, reading: Int, options: Options = Options {}
 // Replaces this peer's reading. The difference spreads with its next shares.
 pub fn Peer.set_reading(edit self, reading: Int) {
   claim identical(self, Peer { ..old self, reading, held: @held, range: @range })
-  claim @range == (old @range).joined(Range.of(reading))
+  claim @has_widened_range(old self, reading, reading)
 
   @held = @held.plus(Mass.contributed(reading)).minus(Mass.contributed(@reading))
   @reading = reading
@@ -203,9 +203,11 @@ internal fn Peer.greet(edit self, neighbors: [Text]) -> List<Message> {
   claim @has_only_sent_since(old self) and @has_handed_nothing_since(old self)
   claim result.size == neighbors.size and @messages_sent == old @messages_sent + neighbors.size
   claim every at, message in result {
-    message.to == neighbors[at]
-      and @is_addressed(message, old @messages_sent + at + 1)
-      and @has_whole_total(message)
+    message.to == neighbors[at] and @is_addressed(message, old @messages_sent + at + 1)
+  }
+
+  claim every at, message in result {
+    neighbors[at + 1..].has(message.to) or @has_whole_total(message)
   }
 
   claim every other: Text {
@@ -213,7 +215,20 @@ internal fn Peer.greet(edit self, neighbors: [Text]) -> List<Message> {
   }
 
   var messages = List<Message>()
-  for neighbor in neighbors { messages.push(@hand_over(neighbor, Mass.zero())) }
+  for done, neighbor in neighbors {
+    invariant @has_only_sent_since(old self) and @has_handed_nothing_since(old self)
+    invariant messages.size == done and @messages_sent == old @messages_sent + done
+    invariant every at, message in messages {
+      message.to == neighbors[at] and @is_addressed(message, old @messages_sent + at + 1)
+    }
+
+    invariant every at, message in messages {
+      neighbors[at + 1..done].has(message.to) or @has_whole_total(message)
+    }
+
+    messages.push(@hand_over(neighbor, Mass.zero()))
+  }
+
   messages
 }
 
@@ -290,7 +305,10 @@ pub fn Peer.receive(edit self, message: Message) -> Receipt fails Misaddressed {
   }
 
   claim if succeeds and result == :accepted { @links.get(message.from)?.latest == message.stamp }
-  claim if succeeds and result == :accepted { @range == (old @range).joined(message.range) }
+  claim if succeeds and result == :accepted {
+    @has_widened_range(old self, message.range.lowest, message.range.highest)
+  }
+
   claim identical(self, Peer {
     ..old self,
     held: @held,
@@ -396,7 +414,8 @@ pub fn Peer.estimate(self) -> Estimate {
       and @agreements() >= @options.settle_after
       and @agrees(@held)
       and ratio is some(figure)
-      and @range.admits(figure, @options.tolerance))
+      and F64(@range.lowest) - figure <= @options.tolerance
+      and figure - F64(@range.highest) <= @options.tolerance)
 
   if not @held.weighs_at_least(@options.min_weight_percent) { return :unreliable }
   average = @held.average() else return :unreliable
@@ -464,6 +483,12 @@ pub spec fn Peer.learns_of_write_off(self, message: Message) -> Bool {
 pub spec fn Peer.level(self) -> F64? { @streak.level }
 
 pub spec fn Peer.known_range(self) -> Range { @range }
+
+// Whether its range has grown just enough to take these in.
+pub spec fn Peer.has_widened_range(self, before: Peer, lowest: Int, highest: Int) -> Bool {
+  @range.lowest == min(before.range.lowest, lowest)
+    and @range.highest == max(before.range.highest, highest)
+}
 
 pub spec fn Peer.tolerance(self) -> F64 { @options.tolerance }
 

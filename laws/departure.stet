@@ -11,6 +11,7 @@ pub type Event = read(Int) | add(Text) | forget(Text) | tick | hear(List<u8>) | 
 
 fn happen(edit member: Member, event: Event) {
   claim member.name() == (old member).name()
+  claim member.has_left == (old member.has_left or event == :leave)
 
   claim every message: Message {
     if (old member).as_peer().has_passed(message) { member.as_peer().has_passed(message) }
@@ -46,7 +47,9 @@ fn happen(edit member: Member, event: Event) {
   // Only these events gain it a neighbor, or open an account that's cancelled.
   claim every name: Text {
     if member.lists(name) {
-      (old member).lists(name) or may_introduce(event, name, old member)
+      (old member).lists(name)
+        or may_introduce(event, name, old member)
+        or (member.has_left and is_new_farewell(event, name, old member))
     }
   }
 
@@ -68,7 +71,8 @@ fn happen(edit member: Member, event: Event) {
 
 // Once a member has accepted a farewell, then whatever happens to it, their link holds nothing and
 // the leaver is no neighbor, until it accepts a packet from a later run or forgets the leaver. It
-// keeps those that it was introduced to, unless they leave or it forgets them.
+// keeps those that it was introduced to, unless they leave or it forgets them. But a member that
+// has left may list another leaver.
 pub fn farewell_is_final(edit member: Member, farewell: Farewell, events: [Event]) {
   proved require member.is_news(farewell.message)
 
@@ -79,7 +83,7 @@ pub fn farewell_is_final(edit member: Member, farewell: Farewell, events: [Event
   claim was_introduced(member, farewell.neighbors, events)
   claim has_heard_later_run(member, leaver, run)
     or events.has(:forget(leaver))
-    or (not member.lists(leaver) and counts_nothing_for(member, leaver))
+    or ((member.has_left or not member.lists(leaver)) and counts_nothing_for(member, leaver))
 
   // Even if it forgets the leaver and adds it again, their link holds nothing until a later
   // ordinary packet comes from there, which takes a restart.
@@ -100,21 +104,25 @@ pub fn farewell_is_final(edit member: Member, farewell: Farewell, events: [Event
 }
 
 // Once a member has forgotten a name, then whatever happens to it, it doesn't list the name or send
-// there, until the caller adds it, a farewell names it, or a new packet comes from it.
+// there, until the caller adds it, a farewell names it, or a new packet comes from it. A
+// farewell from it only counts as one if the member leaves too.
 pub fn forgotten_name_gets_nothing(
   edit member: Member,
   name: Str,
   events: [Event],
 ) -> List<Packet> {
   proved require not member.has_left
-  proved require every event in events { not may_introduce(event, name, member) }
+  proved require every event in events {
+    not may_introduce(event, name, member)
+      and not (events.has(:leave) and is_new_farewell(event, name, member))
+  }
 
   claim not member.lists(name) and counts_nothing_for(member, name)
   claim every packet in result { packet.to != name }
 
   member.forget(name)
   for event in events {
-    invariant not member.lists(name)
+    invariant not member.lists(name) and if member.has_left { events.has(:leave) }
     invariant every message: Message {
       if (old member).as_peer().has_passed(message) { member.as_peer().has_passed(message) }
     }
@@ -163,6 +171,31 @@ pub fn leaver_keeps_naming(edit leaver: Member, neighbor: Str, events: [Event]) 
   claim leaver.has_left and is_live_or_left(leaver, neighbor)
 
   for event in events { happen(edit leaver, event) }
+}
+
+// When two leavers have each accepted a farewell from the other, just one lists the other. It has
+// that one as live, so it goes on sending there and naming it, and their link isn't lost.
+pub fn one_leaver_keeps_the_other(
+  edit a: Member,
+  edit b: Member,
+  from_a: Farewell,
+  from_b: Farewell,
+) {
+  proved require is_farewell_of(from_a, a) and b.is_news(from_a.message)
+  proved require is_farewell_of(from_b, b) and a.is_news(from_b.message)
+
+  claim succeeds
+  claim a.lists(b.as_peer().name) != b.lists(a.as_peer().name)
+  claim a.is_live(b.as_peer().name) or b.is_live(a.as_peer().name)
+
+  _ = a.hear(from_b.encode())
+  _ = b.hear(from_a.encode())
+}
+
+spec fn is_farewell_of(farewell: Farewell, leaver: Member) -> Bool {
+  leaver.has_left
+    and farewell.message.from == leaver.as_peer().name
+    and farewell.turn.value() == leaver.turn_to_leave()
 }
 
 // These members each accepted a farewell that named it, and `named` has the names in each of those.
@@ -261,6 +294,13 @@ spec fn may_introduce(event: Event, name: Str, member: Member) -> Bool {
     }
     :read(_) | :forget(_) | :tick | :leave => false
   }
+}
+
+spec fn is_new_farewell(event: Event, name: Str, member: Member) -> Bool {
+  event is :hear(contents)
+    and Farewell.decode(contents) is some(farewell)
+    and farewell.message.from == name
+    and not member.as_peer().has_passed(farewell.message)
 }
 
 // Whether the event is an ordinary packet from the sender of this message, and later than it.

@@ -41,7 +41,7 @@ pub type Member {
   claim every method except [leave] { @has_left == old @has_left }
   // A leaver's turn is fixed, so two leavers always agree on which of them is first.
   claim every method {
-    if old @has_left { @turn == old @turn }
+    if old @has_left { @turn == old @turn } else { @turn.value() >= old @turn.value() }
   }
   claim every method {
     @peer.name == old @peer.name and @peer.run == old @peer.run and @patience == old @patience
@@ -209,7 +209,7 @@ pub fn Member.leave(edit self) {
   claim @has_left
     and identical(self, Member { ..old self, peer: @peer, turn: @turn, has_left: true })
   claim @peer.reading == old @peer.reading
-  claim if old @has_left { identical(self, old self) }
+  claim if old @has_left { identical(self, old self) } else { @turn.value() > old @turn.value() }
 
   if @has_left { return }
   for name in @silences.keys() { @peer.write_off(name) }
@@ -261,7 +261,7 @@ pub fn Member.tick(edit self) -> List<Packet> {
   live = @live_names()
   messages.map(message => Packet {
     to: message.to,
-    contents: Farewell { message, turn: @turn, neighbors: copy live }.encode(),
+    contents: Farewell { message, turn: copy @turn, neighbors: copy live }.encode(),
   })
 }
 
@@ -351,6 +351,8 @@ fn pass_to(edit peer: Peer, message: Message) -> Receipt fails Refusal {
 
 pub spec fn Member.as_peer(self) -> Peer { @peer }
 
+pub spec fn Member.turn_to_leave(self) -> Int { @turn.value() }
+
 pub spec fn Member.lists(self, name: Str) -> Bool { @silences.has(name) }
 
 pub spec fn Member.is_live(self, name: Str) -> Bool {
@@ -415,12 +417,21 @@ spec fn Member.has_taken_message(self, before: Member, message: Message) -> Bool
     }
 }
 
-// Whether the leaver is dropped, the member is unsettled if that's new, and it has gained the
-// neighbors that the farewell introduces and no others.
+// Whether this member has left, and its turn comes before that of the farewell's sender.
+spec fn Member.leaves_before(self, farewell: Farewell) -> Bool {
+  @has_left
+    and (@turn.value() < farewell.turn.value()
+      or (@turn.value() == farewell.turn.value() and @peer.name < farewell.message.from))
+}
+
+// Whether the leaver is dropped, unless the member leaves before it, the member is unsettled if the
+// departure is new, and it has gained the neighbors that the farewell introduces and no others.
 spec fn Member.has_taken_farewell(self, before: Member, farewell: Farewell) -> Bool {
   message = farewell.message
   @peer.latest_from(message.from) == message.stamp
     and @left_in(message.from) == message.stamp.run
+    and @silences.get(message.from) == (if @leaves_before(farewell) { some(0) } else { none })
+    and (@has_left or @turn.value() >= farewell.turn.value())
     and (if before.left_in(message.from) != message.stamp.run { @peer.agreements() == 0 })
     and every other: Text {
       is_new = is_beside(farewell.neighbors, @peer.name, other)
