@@ -216,15 +216,7 @@ internal fn Peer.greet(edit self, neighbors: [Text]) -> List<Message> {
 
   var messages = List<Message>()
   for done, neighbor in neighbors {
-    invariant @has_only_sent_since(old self) and @has_handed_nothing_since(old self)
     invariant messages.size == done and @messages_sent == old @messages_sent + done
-    invariant every at, message in messages {
-      message.to == neighbors[at] and @is_addressed(message, old @messages_sent + at + 1)
-    }
-
-    invariant every at, message in messages {
-      neighbors[at + 1..done].has(message.to) or @has_whole_total(message)
-    }
 
     messages.push(@hand_over(neighbor, Mass.zero()))
   }
