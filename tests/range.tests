@@ -1,6 +1,6 @@
 // A settled figure is never more than the tolerance outside the range of the fleet's readings.
 
-import gossip { Estimate, Member, Message, Options, Peer }
+import gossip { Estimate, Member, Message, Options, Peer, Range }
 import random
 import ./fleet { Fleet, expect_settled_on, names }
 
@@ -66,6 +66,26 @@ test "a ring of peers doesn't settle below every reading when half of them drop 
   for edit peer in peers[..20] { peer.set_reading(0) }
   run_ring(edit peers, 3000)
   expect are_settled_on(0.0, peers)
+}
+
+// The range in a message that the member would make now.
+fn range_sent_by(take member: Member) -> Range? { Message.decode(member.tick()[0].contents)?.range }
+
+test "a first packet or a farewell widens a member's range, and only a restart narrows it" {
+  var ash = Member("ash", 1, 10, ["elm"])
+  var elm = Member("elm", 1, 90, ["ash"]), fir = Member("fir", 1, -5, ["ash"])
+  expect ash.hear(elm.tick()[0].contents) == :accepted
+  expect ash.estimate() == :unsettled(10.0)
+  expect range_sent_by(ash) == Range { lowest: 10, highest: 90 }
+
+  fir.leave()
+  expect ash.hear(fir.tick()[0].contents) == :accepted
+  ash.forget("fir")
+  expect ash.estimate() == :unsettled(10.0)
+  expect range_sent_by(ash) == Range { lowest: -5, highest: 90 }
+
+  ash = Member("ash", 2, 20, ["elm"])
+  expect range_sent_by(ash) == Range { lowest: 20, highest: 20 }
 }
 
 type Who = Int where 0 <= it < 5

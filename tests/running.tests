@@ -1,6 +1,6 @@
 // How a member finds its neighbors, shares with them and writes them off.
 
-import gossip { Member, Message, Options, Peer }
+import gossip { Mass, Member, Message, Options, Peer }
 import random
 import ./fleet { Fleet, expect_settled_on, holds_only_its_own, listing, row }
 
@@ -40,6 +40,30 @@ test "a member's first tick hands over nothing, even to a neighbor that it has h
   expect ash.hear(elm.tick()[0].contents) == :accepted and listing(ash) == "elm"
   expect elm.hear(ash.tick()[0].contents) == :accepted
   expect holds_only_its_own(ash) and holds_only_its_own(elm)
+}
+
+test "a tick with no neighbors is still a member's first, so its next hands over a share" {
+  var ash = Member("ash", 1, 10, []), elm = Member("elm", 1, 40, [])
+  expect ash.tick().is_empty()
+
+  ash.add_neighbor("elm")
+  for_elm = ash.tick()[0]
+  expect ash.held() == Mass.contributed(10).divided(2)
+  expect elm.hear(for_elm.contents) == :accepted
+  expect elm.estimate() == :unsettled(30.0)
+}
+
+test "a member that hears nothing is unreliable after its second tick if it names 100, but not 99" {
+  count = each(99, 100)
+  var ash = Member("ash", 1, 10, List.filled_by(count, who => "m{who}"))
+  _ = ash.tick()
+  expect ash.estimate() == :unsettled(10.0)
+  _ = ash.tick()
+  expect ash.estimate() == if count == 99 { :unsettled(10.0) } else { :unreliable }
+}
+
+test "neighbors are listed in the order of their names' bytes" {
+  expect listing(Member("ash", 1, 10, ["é", "b9", "Z", "b10", "a"])) == "Z, a, b10, b9, é"
 }
 
 test "a member's later packets are the messages that a peer would send, in order of name" {
@@ -103,6 +127,24 @@ test "a member refuses a packet that's damaged or for another, and is none the w
   expect ash.hear(packet) fails :misaddressed(:other_peer("fir"))
   expect ash.hear(packet[1..]) fails :unreadable
   expect ash == before
+}
+
+fn refusal_of(take member: Member, contents: [u8]) -> Text {
+  _ = member.hear(contents) catch refusal { return "{refusal}" }
+  "it wasn't refused"
+}
+
+test "each refusal says why in words" {
+  var elm = Peer("elm", 1, 20), later_ash = Peer("ash", 3, 10), earlier_ash = Peer("ash", 1, 10)
+  expect elm.receive(later_ash.share_with("elm")) == :accepted
+
+  ash = Member("ash", 2, 10, [])
+  expect refusal_of(ash, []) == "the bytes aren't a packet"
+  expect refusal_of(ash, elm.share_with("oak").encode()) == "the message is for another peer, oak"
+  expect refusal_of(ash, elm.share_with("ash").encode())
+    == "this peer's name was used with a higher run, 3, so restart it above that"
+  expect refusal_of(ash, earlier_ash.share_with("ash").encode())
+    == "the packet was sent in this member's own name"
 }
 
 // The last case is a limit that README.md gives.

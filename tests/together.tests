@@ -1,7 +1,8 @@
 // Those who stay have to end up joined, however many members leave together.
 
+import gossip { Member }
 import random
-import ./fleet { Fleet }
+import ./fleet { Fleet, listing }
 
 test "when a mesh of six leaves at once, the two pairs that it joined settle together" {
   var fleet = Fleet { rng: random.new(each(1..4)) }
@@ -140,6 +141,22 @@ test "two that were retired and came back are joined, though leavers think that 
 
   fleet.retire_anyhow(core)
   expect fleet.is_joined()
+}
+
+test "of two leavers whose farewells cross, just one lists the other, and never as silent" {
+  var ash = Member("ash", 1, 10, ["elm"]), elm = Member("elm", 1, 20, ["ash"])
+  ash.leave()
+  elm.leave()
+  (for_elm, for_ash) = (ash.tick()[0], elm.tick()[0])
+  expect ash.hear(for_ash.contents) == :accepted and elm.hear(for_elm.contents) == :accepted
+  expect listing(ash) == "elm" and listing(elm) == ""
+
+  for _ in 0..50 {
+    _ = ash.tick()
+    _ = elm.tick()
+  }
+
+  expect listing(ash) == "elm" and listing(elm) == ""
 }
 
 test "a leaver drops one that it had heard leave, which may be about to stop" {
