@@ -3,7 +3,7 @@
 // again.
 
 import ../gossip { Part, Peer, have_distinct_names }
-import ../proved { fleet_adds_up, in_transit }
+import ./conservation { fleet_adds_up, in_transit }
 import ./network { Network }
 
 // One direction of a link, by the positions of its peers.

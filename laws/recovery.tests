@@ -2,7 +2,7 @@
 // isn't proved: that the estimates come right too.
 
 import ../gossip { Mass, Options }
-import ../proved { newest_message_delivers_all }
+import ./delivery { newest_message_delivers_all }
 import ./network { Start }
 
 const fleet_size = 6
