@@ -4,6 +4,7 @@
 import ./laws/conservation
 import ./laws/delivery
 import ./laws/departure
+import ./laws/forgetting
 import ./laws/outage
 import ./laws/recovery
 import ./laws/settling

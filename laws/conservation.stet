@@ -7,6 +7,13 @@ pub spec fn in_transit(from: Peer, to: Peer, part: Part) -> Int {
   from.sent_to(to.name, part) - to.received_from(from.name, part)
 }
 
+// Whether none of what the peer holds came from that name, and none of what it lacks went there.
+pub spec fn counts_nothing_for(peer: Peer, name: Str) -> Bool {
+  every part: Part {
+    peer.sent_to(name, part) == 0 and peer.received_from(name, part) == 0
+  }
+}
+
 // Nothing is created or lost. This asks nothing about how the peers came to be as they are, so it
 // holds whatever has been lost, repeated, reordered, written off or restarted. By itself it's only
 // about their accounts: delivery.stet and recovery.stet tie those to messages.

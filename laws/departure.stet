@@ -1,72 +1,11 @@
 // A departure mustn't leave any of the fleet's value or weight with the leaver, or split the fleet.
-// And a name that's forgotten mustn't get packets, or come back by itself.
 
-import ../gossip { Member, Packet, Part, is_at_or_before }
+import ../gossip { Member }
 import ../src/farewell { Farewell }
 import ../src/member { is_beside, is_in_order }
-import ../src/message { Message }
-
-// Anything that a program can do to a member. The bytes that it hears may even be forged.
-pub type Event = read(Int) | add(Text) | forget(Text) | tick | hear(List<u8>) | leave
-
-fn happen(edit member: Member, event: Event) {
-  claim member.name() == (old member).name()
-  claim member.has_left == (old member.has_left or event == :leave)
-
-  claim every message: Message {
-    if (old member).as_peer().has_passed(message) { member.as_peer().has_passed(message) }
-  }
-
-  // It forgets a departure only for a later run, or when it's told to.
-  claim every name: Text {
-    if (old member).left_in(name) is some(run) {
-      member.left_in(name) == run
-        or has_heard_later_run(member, name, run)
-        or event == :forget(name)
-    }
-  }
-
-  claim every name: Text {
-    every run: Int {
-      if has_heard_later_run(old member, name, run) { has_heard_later_run(member, name, run) }
-    }
-  }
-
-  // It drops a neighbor only for a farewell or when it's told to, and once it has left, none goes
-  // silent.
-  claim every name: Text {
-    if has_met(old member, name) { has_met(member, name) or event == :forget(name) }
-  }
-
-  claim if old member.has_left {
-    member.has_left and every name: Text {
-      if is_live_or_left(old member, name) { is_live_or_left(member, name) }
-    }
-  }
-
-  // Only these events gain it a neighbor, or open an account that's cancelled.
-  claim every name: Text {
-    if member.lists(name) {
-      (old member).lists(name)
-        or may_introduce(event, name, old member)
-        or (member.has_left and is_new_farewell(event, name, old member))
-    }
-  }
-
-  claim every message: Message {
-    if is_closed_since(old member, message) {
-      is_closed_since(member, message) or is_ordinary_after(event, message)
-    }
-  }
-
-  match event {
-    :read(reading) => member.set_reading(reading)
-    :add(name) => member.add_neighbor(name)
-    :forget(name) => member.forget(name)
-    :tick => _ = member.tick()
-    :hear(contents) => _ = member.hear(contents) catch _ { :outdated }
-    :leave => member.leave()
-  }
+import ./conservation { counts_nothing_for }
+import ./member_calls {
+  Event, happen, has_heard_later_run, has_met, is_closed_since, is_live_or_left, is_ordinary_after,
 }
 
 // Once a member has accepted a farewell, then whatever happens to it, their link holds nothing and
@@ -83,12 +22,13 @@ pub fn farewell_is_final(edit member: Member, farewell: Farewell, events: [Event
   claim was_introduced(member, farewell.neighbors, events)
   claim has_heard_later_run(member, leaver, run)
     or events.has(:forget(leaver))
-    or ((member.has_left or not member.lists(leaver)) and counts_nothing_for(member, leaver))
+    or ((member.has_left or not member.lists(leaver))
+      and counts_nothing_for(member.as_peer(), leaver))
 
   // Even if it forgets the leaver and adds it again, their link holds nothing until a later
   // ordinary packet comes from there, which takes a restart.
   claim events.any(event => is_ordinary_after(event, farewell.message))
-    or counts_nothing_for(member, leaver)
+    or counts_nothing_for(member.as_peer(), leaver)
 
   _ = member.hear(farewell.encode())
   for event in events {
@@ -100,66 +40,6 @@ pub fn farewell_is_final(edit member: Member, farewell: Farewell, events: [Event
       or is_closed_since(member, farewell.message)
 
     happen(edit member, event)
-  }
-}
-
-// Once a member has forgotten a name, then whatever happens to it, it doesn't list the name or send
-// there, until the caller adds it, a farewell names it, or a new packet comes from it. A
-// farewell from it only counts as one if the member leaves too.
-pub fn forgotten_name_gets_nothing(
-  edit member: Member,
-  name: Str,
-  events: [Event],
-) -> List<Packet> {
-  proved require not member.has_left
-  proved require every event in events {
-    not may_introduce(event, name, member)
-      and not (events.has(:leave) and is_new_farewell(event, name, member))
-  }
-
-  claim not member.lists(name) and counts_nothing_for(member, name)
-  claim every packet in result { packet.to != name }
-
-  member.forget(name)
-  for event in events {
-    invariant not member.lists(name) and if member.has_left { events.has(:leave) }
-    invariant every message: Message {
-      if (old member).as_peer().has_passed(message) { member.as_peer().has_passed(message) }
-    }
-
-    happen(edit member, event)
-  }
-
-  member.tick()
-}
-
-// Once a member has accepted a packet, neither it nor an earlier one from its sender has any
-// effect, whatever has happened in between.
-pub fn stale_packet_changes_nothing(
-  edit member: Member,
-  between: [Event],
-  stale: [u8],
-) -> ProofOnly<Bool> {
-  claim result
-
-  message = message_in(stale) else return proof_only(true)
-  spec was_passed = member.as_peer().has_passed(message)
-  for event in between {
-    invariant if was_passed { member.as_peer().has_passed(message) }
-
-    happen(edit member, event)
-  }
-
-  spec before = member
-  _ = member.hear(stale) catch _ { :outdated }
-  proof_only(if was_passed { identical(member, before) })
-}
-
-fn message_in(contents: [u8]) -> Message? {
-  if Farewell.decode(contents) is some(farewell) {
-    farewell.message
-  } else {
-    Message.decode(contents)
   }
 }
 
@@ -278,59 +158,4 @@ spec fn was_introduced(member: Member, names: [Text], events: [Event]) -> Bool {
       has_met(member, other) or events.has(:forget(other))
     }
   }
-}
-
-// Whether the event adds the name, or is a farewell that names it, or is an ordinary packet from it
-// that's later than all that the member has accepted.
-spec fn may_introduce(event: Event, name: Str, member: Member) -> Bool {
-  match event {
-    :add(added) => added == name
-    :hear(contents) => if Farewell.decode(contents) is some(farewell) {
-      farewell.neighbors.has(name)
-    } else {
-      Message.decode(contents) is some(message)
-        and message.from == name
-        and not member.as_peer().has_passed(message)
-    }
-    :read(_) | :forget(_) | :tick | :leave => false
-  }
-}
-
-spec fn is_new_farewell(event: Event, name: Str, member: Member) -> Bool {
-  event is :hear(contents)
-    and Farewell.decode(contents) is some(farewell)
-    and farewell.message.from == name
-    and not member.as_peer().has_passed(farewell.message)
-}
-
-// Whether the event is an ordinary packet from the sender of this message, and later than it.
-spec fn is_ordinary_after(event: Event, earlier: Message) -> Bool {
-  event is :hear(contents)
-    and Farewell.decode(contents) is none
-    and Message.decode(contents) is some(message)
-    and message.from == earlier.from
-    and not is_at_or_before(message.stamp, earlier.stamp)
-}
-
-// Whether the member has accepted this message or a later one, and their account is cancelled.
-spec fn is_closed_since(member: Member, message: Message) -> Bool {
-  member.as_peer().has_passed(message) and member.as_peer().has_cancelled(message.from)
-}
-
-spec fn counts_nothing_for(member: Member, name: Str) -> Bool {
-  every part: Part {
-    member.as_peer().sent_to(name, part) == 0 and member.as_peer().received_from(name, part) == 0
-  }
-}
-
-spec fn has_met(member: Member, name: Str) -> Bool {
-  name == member.as_peer().name or member.lists(name) or member.knows_left(name)
-}
-
-spec fn is_live_or_left(member: Member, name: Str) -> Bool {
-  member.is_live(name) or member.knows_left(name)
-}
-
-spec fn has_heard_later_run(member: Member, name: Str, run: Int) -> Bool {
-  member.as_peer().latest_from(name) is some(latest) and latest.run > run
 }

@@ -2,7 +2,8 @@
 // that hears nothing can tell that it's down, so this proves that a write-off by that end is
 // enough.
 
-import ../gossip { Options, Part, Peer, is_at_or_before }
+import ../gossip { Options, Peer, is_at_or_before }
+import ./conservation { counts_nothing_for }
 import ./network { Network }
 
 // Anything that can happen in a fleet. Each begins with the position of the peer that it happens
@@ -25,8 +26,8 @@ pub fn one_write_off_empties_link(edit network: Network, deaf: Size, other: Size
 
   claim network.peers.size == old network.peers.size
   claim if has_heard_since(network.peers[other], (old network.peers)[deaf]) {
-    counts_nothing_for(network.peers[deaf], network.peers[other])
-      and counts_nothing_for(network.peers[other], network.peers[deaf])
+    counts_nothing_for(network.peers[deaf], network.peers[other].name)
+      and counts_nothing_for(network.peers[other], network.peers[deaf].name)
   }
 
   network.write_off(deaf, network.peers[other].name)
@@ -88,11 +89,4 @@ spec fn is_spreading_word(network: Network, deaf: Int, other: Int, start: Peer) 
 // Whether the peer has accepted a message that the sender made after it was as it's given here.
 spec fn has_heard_since(peer: Peer, sender: Peer) -> Bool {
   peer.latest_from(sender.name) is some(latest) and not is_at_or_before(latest, sender.stamp())
-}
-
-// Whether none of what the peer holds came from the other, and none of what it lacks went there.
-spec fn counts_nothing_for(peer: Peer, other: Peer) -> Bool {
-  every part: Part {
-    peer.sent_to(other.name, part) == 0 and peer.received_from(other.name, part) == 0
-  }
 }

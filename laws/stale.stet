@@ -1,6 +1,8 @@
-// A repeated or outdated message changes nothing.
+// A repeated or outdated message or packet changes nothing.
 
-import ../gossip { Message, Peer, is_at_or_before }
+import ../gossip { Member, Message, Peer, is_at_or_before }
+import ../src/farewell { Farewell }
+import ./member_calls { happen }
 import ./peer_calls { Event }
 
 // Once a message has been received, neither it nor an earlier one from its sender has any effect,
@@ -34,4 +36,34 @@ pub fn stale_changes_nothing(
   spec before = peer
   _ = peer.receive(stale) catch _ { :outdated }
   proof_only(identical(peer, before))
+}
+
+// Once a member has accepted a packet, neither it nor an earlier one from its sender has any
+// effect, whatever has happened in between.
+pub fn stale_packet_changes_nothing(
+  edit member: Member,
+  between: [member_calls.Event],
+  stale: [u8],
+) -> ProofOnly<Bool> {
+  claim result
+
+  message = message_in(stale) else return proof_only(true)
+  spec was_passed = member.as_peer().has_passed(message)
+  for event in between {
+    invariant if was_passed { member.as_peer().has_passed(message) }
+
+    happen(edit member, event)
+  }
+
+  spec before = member
+  _ = member.hear(stale) catch _ { :outdated }
+  proof_only(if was_passed { identical(member, before) })
+}
+
+fn message_in(contents: [u8]) -> Message? {
+  if Farewell.decode(contents) is some(farewell) {
+    farewell.message
+  } else {
+    Message.decode(contents)
+  }
 }
