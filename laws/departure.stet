@@ -5,52 +5,53 @@ import ../src/farewell { Farewell }
 import ../src/member { is_beside, is_in_order }
 import ./conservation { counts_nothing_for }
 import ./member_calls {
-  Event, happen, has_heard_later_run, has_met, is_closed_since, is_live_or_left, is_ordinary_after,
+  MemberCall, has_heard_later_run, has_met, is_closed_since, is_live_or_left, is_ordinary_after,
+  make_call,
 }
 
 // Once a member has accepted a farewell, then whatever happens to it, their link holds nothing and
 // the leaver is no neighbor, until it accepts a packet from a later run or forgets the leaver. It
 // keeps those that it was introduced to, unless they leave or it forgets them. But a member that
 // has left may list another leaver.
-pub fn farewell_is_final(edit member: Member, farewell: Farewell, events: [Event]) {
+pub fn farewell_is_final(edit member: Member, farewell: Farewell, calls: [MemberCall]) {
   proved require member.is_news(farewell.message)
 
   spec leaver = farewell.message.from
   spec run = farewell.message.stamp.run
 
   claim succeeds
-  claim was_introduced(member, farewell.neighbors, events)
+  claim was_introduced(member, farewell.neighbors, calls)
   claim has_heard_later_run(member, leaver, run)
-    or events.has(:forget(leaver))
+    or calls.has(:forget(leaver))
     or ((member.has_left or not member.lists(leaver))
       and counts_nothing_for(member.as_peer(), leaver))
 
   // Even if it forgets the leaver and adds it again, their link holds nothing until a later
   // ordinary packet comes from there, which takes a restart.
-  claim events.any(event => is_ordinary_after(event, farewell.message))
+  claim calls.any(call => is_ordinary_after(call, farewell.message))
     or counts_nothing_for(member.as_peer(), leaver)
 
   _ = member.hear(farewell.encode())
-  for event in events {
-    invariant was_introduced(member, farewell.neighbors, events)
+  for call in calls {
+    invariant was_introduced(member, farewell.neighbors, calls)
     invariant member.left_in(leaver) == run
       or has_heard_later_run(member, leaver, run)
-      or events.has(:forget(leaver))
-    invariant events.any(event => is_ordinary_after(event, farewell.message))
+      or calls.has(:forget(leaver))
+    invariant calls.any(call => is_ordinary_after(call, farewell.message))
       or is_closed_since(member, farewell.message)
 
-    happen(edit member, event)
+    make_call(edit member, call)
   }
 }
 
 // A neighbor that's live when a member has left is live for good, and so is named in every later
 // farewell, unless it leaves too.
-pub fn leaver_keeps_naming(edit leaver: Member, neighbor: Str, events: [Event]) {
+pub fn leaver_keeps_naming(edit leaver: Member, neighbor: Str, calls: [MemberCall]) {
   proved require leaver.has_left and leaver.is_live(neighbor)
 
   claim leaver.has_left and is_live_or_left(leaver, neighbor)
 
-  for event in events { happen(edit leaver, event) }
+  for call in calls { make_call(edit leaver, call) }
 }
 
 // When two leavers have each accepted a farewell from the other, just one lists the other. It has
@@ -151,11 +152,11 @@ spec fn is_split(members: [Member], sides: [Bool]) -> Bool {
   }
 }
 
-// Whether it has met the names beside its own, apart from any that these events made it forget.
-spec fn was_introduced(member: Member, names: [Text], events: [Event]) -> Bool {
+// Whether it has met the names beside its own, apart from any that these calls made it forget.
+spec fn was_introduced(member: Member, names: [Text], calls: [MemberCall]) -> Bool {
   every other: Text {
     if is_beside(names, member.as_peer().name, other) {
-      has_met(member, other) or events.has(:forget(other))
+      has_met(member, other) or calls.has(:forget(other))
     }
   }
 }

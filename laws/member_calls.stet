@@ -4,12 +4,12 @@ import ../gossip { Member, Message, is_at_or_before }
 import ../src/farewell { Farewell }
 
 // Anything that a program can do to a member. The bytes that it hears may even be forged.
-pub type Event = read(Int) | add(Text) | forget(Text) | tick | hear(List<u8>) | leave
+pub type MemberCall = read(Int) | add(Text) | forget(Text) | tick | hear(List<u8>) | leave
 
 // Its claims are what any one call keeps true.
-pub fn happen(edit member: Member, event: Event) {
+pub fn make_call(edit member: Member, call: MemberCall) {
   claim member.name() == (old member).name()
-  claim member.has_left == (old member.has_left or event == :leave)
+  claim member.has_left == (old member.has_left or call == :leave)
 
   claim every message: Message {
     if (old member).as_peer().has_passed(message) { member.as_peer().has_passed(message) }
@@ -18,9 +18,7 @@ pub fn happen(edit member: Member, event: Event) {
   // It forgets a departure only for a later run, or when it's told to.
   claim every name: Text {
     if (old member).left_in(name) is some(run) {
-      member.left_in(name) == run
-        or has_heard_later_run(member, name, run)
-        or event == :forget(name)
+      member.left_in(name) == run or has_heard_later_run(member, name, run) or call == :forget(name)
     }
   }
 
@@ -33,31 +31,31 @@ pub fn happen(edit member: Member, event: Event) {
   // It drops a neighbor only for a farewell or when it's told to, and once it has left, none goes
   // silent.
   claim every name: Text {
-    if has_met(old member, name) { has_met(member, name) or event == :forget(name) }
+    if has_met(old member, name) { has_met(member, name) or call == :forget(name) }
   }
 
   claim if old member.has_left {
-    member.has_left and every name: Text {
+    every name: Text {
       if is_live_or_left(old member, name) { is_live_or_left(member, name) }
     }
   }
 
-  // Only these events gain it a neighbor, or open an account that's cancelled.
+  // Only these calls gain it a neighbor, or open an account that's cancelled.
   claim every name: Text {
     if member.lists(name) {
       (old member).lists(name)
-        or may_introduce(event, name, old member)
-        or (member.has_left and is_new_farewell(event, name, old member))
+        or may_introduce(call, name, old member)
+        or (member.has_left and is_new_farewell(call, name, old member))
     }
   }
 
   claim every message: Message {
     if is_closed_since(old member, message) {
-      is_closed_since(member, message) or is_ordinary_after(event, message)
+      is_closed_since(member, message) or is_ordinary_after(call, message)
     }
   }
 
-  match event {
+  match call {
     :read(reading) => member.set_reading(reading)
     :add(name) => member.add_neighbor(name)
     :forget(name) => member.forget(name)
@@ -67,10 +65,10 @@ pub fn happen(edit member: Member, event: Event) {
   }
 }
 
-// Whether the event adds the name, or is a farewell that names it, or is an ordinary packet from it
+// Whether the call adds the name, or is a farewell that names it, or is an ordinary packet from it
 // that's later than all that the member has accepted.
-pub spec fn may_introduce(event: Event, name: Str, member: Member) -> Bool {
-  match event {
+pub spec fn may_introduce(call: MemberCall, name: Str, member: Member) -> Bool {
+  match call {
     :add(added) => added == name
     :hear(contents) => if Farewell.decode(contents) is some(farewell) {
       farewell.neighbors.has(name)
@@ -83,16 +81,16 @@ pub spec fn may_introduce(event: Event, name: Str, member: Member) -> Bool {
   }
 }
 
-pub spec fn is_new_farewell(event: Event, name: Str, member: Member) -> Bool {
-  event is :hear(contents)
+pub spec fn is_new_farewell(call: MemberCall, name: Str, member: Member) -> Bool {
+  call is :hear(contents)
     and Farewell.decode(contents) is some(farewell)
     and farewell.message.from == name
     and not member.as_peer().has_passed(farewell.message)
 }
 
-// Whether the event is an ordinary packet from the sender of this message, and later than it.
-pub spec fn is_ordinary_after(event: Event, earlier: Message) -> Bool {
-  event is :hear(contents)
+// Whether the call is an ordinary packet from the sender of this message, and later than it.
+pub spec fn is_ordinary_after(call: MemberCall, earlier: Message) -> Bool {
+  call is :hear(contents)
     and Farewell.decode(contents) is none
     and Message.decode(contents) is some(message)
     and message.from == earlier.from

@@ -8,10 +8,10 @@ import ./network { Network }
 
 // Anything that can happen in a fleet. Each begins with the position of the peer that it happens
 // to.
-pub type Event =
+pub type FleetEvent =
   | read(Size, Int)
-  | share(Size, Text)
-  | broadcast(Size, List<Text>)
+  | share_with(Size, Text)
+  | share_among(Size, List<Text>)
   | greet(Size, List<Text>)
   | deliver(Size, Size)
   | write_off(Size, Text)
@@ -21,7 +21,12 @@ pub type Event =
 // After any history, one peer writes another off, and from then on hears nothing from it. Anything
 // else may happen, apart from a restart of the first, whose new run has to write the other off
 // again. Once the other has accepted any later message from it, the link holds nothing.
-pub fn one_write_off_empties_link(edit network: Network, deaf: Size, other: Size, events: [Event]) {
+pub fn one_write_off_empties_link(
+  edit network: Network,
+  deaf: Size,
+  other: Size,
+  events: [FleetEvent],
+) {
   proved require deaf < network.peers.size and other < network.peers.size and deaf != other
 
   claim network.peers.size == old network.peers.size
@@ -34,12 +39,12 @@ pub fn one_write_off_empties_link(edit network: Network, deaf: Size, other: Size
   for event in events {
     invariant is_spreading_word(network, deaf, other, (old network.peers)[deaf])
 
-    happen(edit network, deaf, other, event)
+    apply_during_outage(edit network, deaf, other, event)
   }
 }
 
 // Passes over an event that's impossible, or that the law leaves out.
-fn happen(edit network: Network, deaf: Size, other: Size, event: Event) {
+fn apply_during_outage(edit network: Network, deaf: Size, other: Size, event: FleetEvent) {
   proved require deaf < network.peers.size and other < network.peers.size
 
   claim network.peers.size == old network.peers.size
@@ -52,8 +57,8 @@ fn happen(edit network: Network, deaf: Size, other: Size, event: Event) {
   size = network.peers.size
   match event {
     :read(who, reading) if who < size => network.set_reading(who, reading)
-    :share(who, neighbor) if who < size => network.share_with(who, neighbor)
-    :broadcast(who, neighbors) if who < size => network.share_among(who, neighbors)
+    :share_with(who, neighbor) if who < size => network.share_with(who, neighbor)
+    :share_among(who, neighbors) if who < size => network.share_among(who, neighbors)
     :greet(who, neighbors) if who < size => network.greet(who, neighbors)
     :deliver(who, at) if who < size and at < network.sent.size => {
       is_lost = who == deaf and network.sent[at].from == network.peers[other].name

@@ -3,10 +3,10 @@
 import ../gossip { Message }
 
 // Anything that a program or a member can do to a peer.
-pub type Event =
+pub type PeerCall =
   | read(Int)
-  | share(Text)
-  | broadcast(List<Text>)
+  | share_with(Text)
+  | share_among(List<Text>)
   | greet(List<Text>)
   | receive(Message)
   | write_off(Text)

@@ -12,8 +12,8 @@ type Side = left | right
 
 type Mishap =
   | read(Who, i16)
-  | share(Who, Side)
-  | broadcast(Who)
+  | share_with(Who, Side)
+  | share_among(Who)
   | deliver(u8)
   | write_off(Who, Side)
   | restart(Who, i16)
@@ -42,8 +42,8 @@ fn ring_after(mishaps: [Mishap]) -> Network {
   for mishap in mishaps {
     match mishap {
       :read(who, reading) => network.set_reading(who, reading)
-      :share(who, side) => network.share_with(who, "{beside(who, side)}")
-      :broadcast(who) => network.share_among(who, neighbors_of(who))
+      :share_with(who, side) => network.share_with(who, "{beside(who, side)}")
+      :share_among(who) => network.share_among(who, neighbors_of(who))
       :deliver(pick) => if not network.sent.is_empty() {
         deliver_to_recipient(edit network, Int(pick) % network.sent.size)
       }
@@ -79,7 +79,7 @@ test "a ring gets over any mishaps in two rounds, by either way of sharing, and 
   uses_share_among: Bool,
 ) {
   // It starts with accounts on every link, so that a write-off or a restart has some to cancel.
-  opening = List.filled_by(fleet_size, who => Mishap.broadcast(who))
+  opening = List.filled_by(fleet_size, who => Mishap.share_among(who))
     + List.filled_by(2 * fleet_size, at => Mishap.deliver(u8(at)))
   var network = ring_after(opening + mishaps)
   if does_last_leave {
@@ -110,7 +110,8 @@ test "a ring gets over any mishaps in two rounds, by either way of sharing, and 
 }
 
 test "a link's newest message delivers all that's in transit, after its peers have moved on" {
-  var network = ring_after([:share(0, :right), :broadcast(0), :read(0, 7), :share(1, :right)])
+  var network =
+    ring_after([:share_with(0, :right), :share_among(0), :read(0, 7), :share_with(1, :right)])
   newest_message_delivers_all(edit network, 2, 0, 1)
   expect network.peers[1].held.average() is some(average)
     and (average - 300.0 / 7.0).abs() < 0.000001

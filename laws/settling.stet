@@ -1,7 +1,7 @@
 // What it takes for an estimate to be settled.
 
 import ../gossip { Mass, Options, Peer, is_within }
-import ./peer_calls { Event }
+import ./peer_calls { PeerCall }
 import ./network { Network }
 
 // Whatever has happened to a peer, it's only settled if it has heard more than `settle_after`
@@ -13,13 +13,13 @@ pub fn settles_only_on_agreement(
   run: Int,
   first_reading: Int,
   options: Options,
-  events: [Event],
+  calls: [PeerCall],
 ) -> ProofOnly<Bool> {
   claim result
 
   var peer = Peer(name, run, first_reading, options)
   spec var heard: [Mass] = []
-  for event in events {
+  for call in calls {
     invariant if peer.level() is none {
       peer.agreements() == 0
     } else {
@@ -28,10 +28,10 @@ pub fn settles_only_on_agreement(
 
     invariant latest_agree(heard, peer.agreements(), peer.level(), options.tolerance)
 
-    match event {
+    match call {
       :read(reading) => peer.set_reading(reading)
-      :share(neighbor) => _ = peer.share_with(neighbor)
-      :broadcast(neighbors) => _ = peer.share_among(neighbors)
+      :share_with(neighbor) => _ = peer.share_with(neighbor)
+      :share_among(neighbors) => _ = peer.share_among(neighbors)
       :greet(neighbors) => _ = peer.greet(neighbors)
       :receive(message) => {
         spec opinion = peer.opinion_in(message)

@@ -2,15 +2,15 @@
 
 import ../gossip { Member, Message, Peer, is_at_or_before }
 import ../src/farewell { Farewell }
-import ./member_calls { happen }
-import ./peer_calls { Event }
+import ./member_calls { MemberCall, make_call }
+import ./peer_calls { PeerCall }
 
 // Once a message has been received, neither it nor an earlier one from its sender has any effect,
 // whatever has happened in between.
-pub fn stale_changes_nothing(
+pub fn stale_message_changes_nothing(
   take start: Peer,
   first: Message,
-  between: [Event],
+  between: [PeerCall],
   stale: Message,
 ) -> ProofOnly<Bool> {
   proved require stale.from == first.from, is_at_or_before(stale.stamp, first.stamp)
@@ -19,13 +19,13 @@ pub fn stale_changes_nothing(
 
   var peer = start
   _ = peer.receive(first) catch _ { return proof_only(true) }
-  for event in between {
+  for call in between {
     invariant peer.has_passed(stale)
 
-    match event {
+    match call {
       :read(reading) => peer.set_reading(reading)
-      :share(neighbor) => _ = peer.share_with(neighbor)
-      :broadcast(neighbors) => _ = peer.share_among(neighbors)
+      :share_with(neighbor) => _ = peer.share_with(neighbor)
+      :share_among(neighbors) => _ = peer.share_among(neighbors)
       :greet(neighbors) => _ = peer.greet(neighbors)
       :receive(message) => _ = peer.receive(message) catch _ { continue }
       :write_off(neighbor) => peer.write_off(neighbor)
@@ -42,17 +42,17 @@ pub fn stale_changes_nothing(
 // effect, whatever has happened in between.
 pub fn stale_packet_changes_nothing(
   edit member: Member,
-  between: [member_calls.Event],
+  between: [MemberCall],
   stale: [u8],
 ) -> ProofOnly<Bool> {
   claim result
 
   message = message_in(stale) else return proof_only(true)
   spec was_passed = member.as_peer().has_passed(message)
-  for event in between {
+  for call in between {
     invariant if was_passed { member.as_peer().has_passed(message) }
 
-    happen(edit member, event)
+    make_call(edit member, call)
   }
 
   spec before = member

@@ -8,7 +8,7 @@ const names: List<Text> = ["ann", "bob", "cal"]
 type Who = Int where 0 <= it < 3
 
 // A delivery picks any message that was ever sent, so messages are lost, repeated and reordered.
-type Step = read(Who, Int) | share(Who, Who) | broadcast(Who) | deliver(u8)
+type Step = read(Who, Int) | share_with(Who, Who) | share_among(Who) | deliver(u8)
 
 // The model keeps no running totals. It has one parcel for each share, which is whatever left the
 // sender, and a message delivers every parcel that went the same way up to its own.
@@ -60,12 +60,12 @@ test "what's held and what's in transit always add up to what was contributed" (
         peers[who].set_reading(reading)
         readings[who] = reading
       }
-      :share(from, to) => {
+      :share_with(from, to) => {
         before = peers[from].held
         message = peers[from].share_with(names[to])
         parcels.push(Parcel { from, to, message, mass: before.minus(peers[from].held) })
       }
-      :broadcast(from) => {
+      :share_among(from) => {
         mass = peers[from].held.divided(4)
         for to, message in peers[from].share_among(names) {
           parcels.push(Parcel { from, to, message, mass })
@@ -84,7 +84,7 @@ test "what's held and what's in transit always add up to what was contributed" (
 
 type Mishap =
   | read(Who, i16)
-  | share(Who, Who)
+  | share_with(Who, Who)
   | deliver(u8)
   | write_off(Who, Who)
   | restart(Who, i16)
@@ -105,7 +105,7 @@ test "after any mishaps, the survivors hold exactly what they contributed, and s
   for mishap in mishaps {
     match mishap {
       :read(who, reading) => peers[who].set_reading(reading)
-      :share(from, to) => sent.push((to, peers[from].share_with(names[to])))
+      :share_with(from, to) => sent.push((to, peers[from].share_with(names[to])))
       :deliver(pick) => if not sent.is_empty() {
         (to, message) = sent[Int(pick) % sent.size]
         _ = peers[to].receive(message)
