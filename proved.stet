@@ -1,11 +1,11 @@
 // The laws about several peers or several calls, a file for each subject. They're only here for
 // their proofs.
 
-import ./laws/conservation
-import ./laws/delivery
-import ./laws/departure
-import ./laws/forgetting
-import ./laws/outage
-import ./laws/recovery
-import ./laws/settling
-import ./laws/stale
+import ./src/laws/conservation
+import ./src/laws/delivery
+import ./src/laws/departure
+import ./src/laws/forgetting
+import ./src/laws/outage
+import ./src/laws/recovery
+import ./src/laws/settling
+import ./src/laws/stale

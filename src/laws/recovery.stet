@@ -2,7 +2,7 @@
 // between two peers' accounts, which no one message could deliver. This proves that it goes away
 // again.
 
-import ../gossip { Part, Peer, have_distinct_names }
+import ../../gossip { Part, Peer, have_distinct_names }
 import ./conservation { fleet_adds_up, in_transit }
 import ./network { Network }
 

@@ -1,7 +1,7 @@
 // A repeated or outdated message or packet changes nothing.
 
-import ../gossip { Member, Message, Peer, is_at_or_before }
-import ../src/farewell { Farewell }
+import ../../gossip { Member, Message, Peer, is_at_or_before }
+import ../farewell { Farewell }
 import ./member_calls { MemberCall, make_call }
 import ./peer_calls { PeerCall }
 

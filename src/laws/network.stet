@@ -1,7 +1,7 @@
 // A fleet of any size on a network that may do anything but forge a message. Its claims hold after
 // any history, since each thing that can happen is a method, and has to keep them.
 
-import ../gossip { Message, Options, Peer, Range, have_distinct_names, is_at_or_before }
+import ../../gossip { Message, Options, Peer, Range, have_distinct_names, is_at_or_before }
 
 // `sent` has every message that was ever sent. Any of them may arrive, at any time and any number
 // of times, or never. A peer that has died is just one that does nothing.

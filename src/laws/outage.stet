@@ -2,7 +2,7 @@
 // that hears nothing can tell that it's down, so this proves that a write-off by that end is
 // enough.
 
-import ../gossip { Options, Peer, is_at_or_before }
+import ../../gossip { Options, Peer, is_at_or_before }
 import ./conservation { counts_nothing_for }
 import ./network { Network }
 

@@ -1,6 +1,6 @@
 // A name that's forgotten mustn't get packets, or come back by itself.
 
-import ../gossip { Member, Message, Packet }
+import ../../gossip { Member, Message, Packet }
 import ./conservation { counts_nothing_for }
 import ./member_calls { MemberCall, is_new_farewell, make_call, may_introduce }
 

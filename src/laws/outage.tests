@@ -1,6 +1,6 @@
 // Runs the law on a real history, which shows that its condition can be met.
 
-import ../gossip { Mass }
+import ../../gossip { Mass }
 import ./network { Start }
 
 test "a link holds nothing once word of a write-off has crossed it, even to a later run" {

@@ -1,6 +1,6 @@
 // The calls that can be made on a peer, for the laws that hold whatever has happened to it.
 
-import ../gossip { Message }
+import ../../gossip { Message }
 
 // Anything that a program or a member can do to a peer.
 pub type PeerCall =

@@ -1,7 +1,7 @@
 // Runs the law on real histories. That shows that its conditions can be met, and goes on to what
 // isn't proved: that the estimates come right too.
 
-import ../gossip { Mass, Options }
+import ../../gossip { Mass, Options }
 import ./delivery { newest_message_delivers_all }
 import ./network { Start }
 

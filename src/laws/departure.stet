@@ -1,8 +1,8 @@
 // A departure mustn't leave any of the fleet's value or weight with the leaver, or split the fleet.
 
-import ../gossip { Member }
-import ../src/farewell { Farewell }
-import ../src/member { is_beside, is_in_order }
+import ../../gossip { Member }
+import ../farewell { Farewell }
+import ../member { is_beside, is_in_order }
 import ./conservation { counts_nothing_for }
 import ./member_calls {
   MemberCall, has_heard_later_run, has_met, is_closed_since, is_live_or_left, is_ordinary_after,

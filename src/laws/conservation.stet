@@ -1,6 +1,6 @@
 // Value and weight are never created or lost.
 
-import ../gossip { Part, Peer, have_distinct_names }
+import ../../gossip { Part, Peer, have_distinct_names }
 
 // What one peer has sent to another, and the other hasn't yet received.
 pub spec fn in_transit(from: Peer, to: Peer, part: Part) -> Int {

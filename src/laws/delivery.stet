@@ -1,6 +1,6 @@
 // One message makes up for all that were lost before it.
 
-import ../gossip { Message, Part, Peer }
+import ../../gossip { Message, Part, Peer }
 import ./conservation { in_transit }
 import ./network { Network, is_from_present_run, is_newest_on_link }
 

@@ -1,7 +1,7 @@
 // The calls that can be made on a member, for the laws that hold whatever has happened to it.
 
-import ../gossip { Member, Message, is_at_or_before }
-import ../src/farewell { Farewell }
+import ../../gossip { Member, Message, is_at_or_before }
+import ../farewell { Farewell }
 
 // Anything that a program can do to a member. The bytes that it hears may even be forged.
 pub type MemberCall = read(Int) | add(Text) | forget(Text) | tick | hear(List<u8>) | leave

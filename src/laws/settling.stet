@@ -1,6 +1,6 @@
 // What it takes for an estimate to be settled.
 
-import ../gossip { Mass, Options, Peer, is_within }
+import ../../gossip { Mass, Options, Peer, is_within }
 import ./peer_calls { PeerCall }
 import ./network { Network }
 
