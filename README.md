@@ -163,7 +163,7 @@ A member keeps its accounts in a `Peer`, and has that peer's estimate until it l
 - **A forgotten name gets nothing.** It isn't listed, gets no packet, and their account counts as nothing, until the caller adds it, a farewell names it, or a new ordinary packet comes from it. If the member leaves, a new farewell from that name may also get it listed.
 - **A farewell reads back from its bytes as it was written.**
 
-The proofs are about calls that return. They rely on the claims of the `big` and `bytes` packages, and take `big`'s division to an F64 as it comes. The laws about several peers or calls are in [proved.stet](proved.stet), and those about departures, forgetting or a whole fleet's history are in [laws/](laws).
+The proofs are about calls that return. They rely on the claims of the `big` and `bytes` packages, and take `big`'s division to an F64 as it comes. The laws about several peers or calls are in [src/laws/](src/laws).
 
 ## What's only tested
 - That estimates converge on the true average and settle: on rings, stars and meshes that lose a third of their messages, and after changed readings, restarts and write-offs.

@@ -3,10 +3,10 @@
 
 import big { Integer }
 import xxh
-import ../gossip { Estimate, Misaddressed, Options, Peer, Receipt, is_at_or_before }
 import ./farewell { Farewell }
 import ./mass { Mass, Part }
 import ./message { Message }
+import ./peer { Estimate, Misaddressed, Options, Peer, Receipt, is_at_or_before }
 
 // How many ticks a neighbor may be silent before it's written off.
 pub type Patience = Int where it >= 1
