@@ -130,70 +130,31 @@ pub fn Peer.share_with(edit self, neighbor: Str) -> Message {
 // Splits what this peer holds equally among itself and these neighbors, and returns a message for
 // each, in order. Calling share_with for each would leave almost nothing for the last of many.
 pub fn Peer.share_among(edit self, neighbors: [Text]) -> List<Message> {
-  claim @reading == old @reading
-  claim @has_only_sent_since(old self)
-
-  // Each neighbor gets a new message, and the last that it gets has all that it has been sent.
-  claim result.size == neighbors.size and @messages_sent == old @messages_sent + neighbors.size
-  claim every at, message in result {
-    message.to == neighbors[at] and @is_addressed(message, old @messages_sent + at + 1)
-  }
-
-  claim every at, message in result {
-    neighbors[at + 1..].has(message.to) or @has_whole_total(message)
-  }
+  claim @has_messaged_each(old self, neighbors, result)
 
   // Each place in the list gets an equal part, unless its account is cancelled, and the peer keeps
   // the rest.
   claim @has_handed_out(old self, neighbors, neighbors.size + 1)
-  claim every other: Text {
-    neighbors.has(other) or @links.get(other) == (old @links).get(other)
-  }
 
-  share = @held.divided(neighbors.size + 1)
-  var messages = List<Message>()
-  for done, neighbor in neighbors {
-    invariant @has_only_sent_since(old self)
-    invariant messages.size == done and @messages_sent == old @messages_sent + done
-    invariant every at, message in messages {
-      message.to == neighbors[at] and @is_addressed(message, old @messages_sent + at + 1)
-    }
-
-    invariant every at, message in messages {
-      neighbors[at + 1..done].has(message.to) or @has_whole_total(message)
-    }
-
-    invariant @has_handed_out(old self, neighbors[..done], neighbors.size + 1)
-
-    messages.push(@hand_over(neighbor, share))
-  }
-
-  messages
+  @hand_to_each(neighbors, @held.divided(neighbors.size + 1))
 }
 
 // Returns a message for each of these neighbors, in order, and hands them nothing. Only a Member
 // needs this.
 internal fn Peer.greet(edit self, neighbors: [Text]) -> List<Message> {
-  claim @reading == old @reading
-  claim @has_only_sent_since(old self) and @has_handed_nothing_since(old self)
-  claim result.size == neighbors.size and @messages_sent == old @messages_sent + neighbors.size
-  claim every at, message in result {
-    message.to == neighbors[at] and @is_addressed(message, old @messages_sent + at + 1)
-  }
+  claim @has_messaged_each(old self, neighbors, result)
+  claim @has_handed_nothing_since(old self)
 
-  claim every at, message in result {
-    neighbors[at + 1..].has(message.to) or @has_whole_total(message)
-  }
+  @hand_to_each(neighbors, Mass.zero())
+}
 
-  claim every other: Text {
-    neighbors.has(other) or @links.get(other) == (old @links).get(other)
-  }
-
+fn Peer.hand_to_each(edit self, neighbors: [Text], share: Mass) -> List<Message> {
   var messages = List<Message>()
   for done, neighbor in neighbors {
-    invariant messages.size == done and @messages_sent == old @messages_sent + done
+    invariant @has_messaged_each(old self, neighbors[..done], messages)
+    invariant @has_handed_each(old self, neighbors[..done], share)
 
-    messages.push(@hand_over(neighbor, Mass.zero()))
+    messages.push(@hand_over(neighbor, share))
   }
 
   messages

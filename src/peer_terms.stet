@@ -155,6 +155,39 @@ pub spec fn Peer.has_only_sent_since(self, before: Peer) -> Bool {
   }
 }
 
+// Whether each neighbor has a new message, in order, the last that it gets has all that it has been
+// sent, and this peer has done nothing else since but send to them.
+spec fn Peer.has_messaged_each(self, before: Peer, neighbors: [Text], messages: [Message]) -> Bool {
+  @reading == before.reading
+    and @has_only_sent_since(before)
+    and messages.size == neighbors.size
+    and @messages_sent == before.messages_sent + neighbors.size
+    and (every at, message in messages {
+      message.to == neighbors[at] and @is_addressed(message, before.messages_sent + at + 1)
+    })
+    and (every at, message in messages {
+      neighbors[at + 1..].has(message.to) or @has_whole_total(message)
+    })
+    and every other: Text { neighbors.has(other) or @has_same_account(before, other) }
+}
+
+// Whether this peer has sent the share to each of these recipients whose account isn't cancelled,
+// and has sent and lost nothing else.
+spec fn Peer.has_handed_each(self, before: Peer, recipients: [Text], share: Mass) -> Bool {
+  every part: Part {
+    before.held.steps(part) - @held.steps(part)
+        == recipients.sum(to => before.would_hand(to, share, part))
+      and every to: Text {
+        @sent_to(to, part) - before.sent_to(to, part)
+          == recipients.count_of(to) * before.would_hand(to, share, part)
+      }
+  }
+}
+
+spec fn Peer.would_hand(self, neighbor: Str, share: Mass, part: Part) -> Int {
+  if @has_cancelled(neighbor) { 0 } else { share.steps(part) }
+}
+
 // Whether this peer has sent each of these recipients a portion of what it held before, and has
 // sent and lost nothing else.
 pub spec fn Peer.has_handed_out(self, before: Peer, recipients: [Text], ways: Int) -> Bool {
