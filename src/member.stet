@@ -1,6 +1,8 @@
 // A peer that looks after its own neighbors. It reaches its Peer only by the calls that the laws
 // about peers cover, so those hold for it.
 
+part leaving, member_terms
+
 import big { Integer }
 import xxh
 import ./farewell { Farewell }
@@ -203,23 +205,6 @@ fn Member.is_silent(self, name: Str) -> Bool {
   @silences.get(name) is some(silence) and silence > @patience
 }
 
-// Takes this member out of the fleet, for the rest of its run. Keep it ticking and hearing for a
-// few ticks more, so that its farewells outlast any losses.
-pub fn Member.leave(edit self) {
-  claim @has_left
-    and identical(self, Member { ..old self, peer: @peer, turn: @turn, has_left: true })
-  claim @peer.reading == old @peer.reading
-  claim if old @has_left { identical(self, old self) } else { @turn.value() > old @turn.value() }
-
-  if @has_left { return }
-  for name in @silences.keys() { @peer.write_off(name) }
-  @has_left = true
-
-  // It goes after every leaver that it has heard from, since those may stop first. Otherwise the
-  // order is shuffled. In order of name, introductions would creep round a ring one member a tick.
-  @turn = @turn.add_int(1 + Int(xxh.xxh32(@peer.name)))
-}
-
 // Call this on a timer, and send the packets. There's one for each neighbor, in order of name.
 pub fn Member.tick(edit self) -> List<Packet> {
   claim identical(@leavers, old @leavers) and @peer.reading == old @peer.reading
@@ -314,139 +299,8 @@ fn Member.hear_message(edit self, message: Message) -> Receipt fails Refusal {
   :accepted
 }
 
-fn Member.hear_farewell(edit self, farewell: Farewell) -> Receipt fails Refusal {
-  message = farewell.message
-  if pass_to(edit @peer, message) == :outdated { return :outdated }
-
-  // The message has cancelled the account. A write-off unsettles the peer too, which the message
-  // doesn't if the leaver had already told of one.
-  is_first = @leavers.get(message.from) != message.stamp.run
-  if is_first { @peer.write_off(message.from) }
-  @leavers[message.from] = message.stamp.run
-  if not @has_left and farewell.turn.compare(@turn) > 0 { @turn = farewell.turn }
-
-  // If two leavers dropped each other, nobody might join the neighbors of one to those of the
-  // other. So the first treats the second as staying, and hands its neighbors on to it.
-  if @has_left and farewell.comes_after(@turn, @peer.name) {
-    @silences[message.from] = 0
-  } else {
-    _ = @silences.swap_remove(message.from)
-  }
-
-  if farewell.beside(@peer.name) is some((before, after)) {
-    @add_neighbor(before)
-    @add_neighbor(after)
-  }
-
-  :accepted
-}
-
 fn pass_to(edit peer: Peer, message: Message) -> Receipt fails Refusal {
   // A member isn't its own neighbor, so nothing would ever write this account off.
   if message.from == peer.name and message.to == peer.name { fail :from_own_name }
   peer.receive(message) catch reason { fail :misaddressed(reason) }
-}
-
-// The claims are written in terms of these definitions, which are never compiled.
-
-pub spec fn Member.as_peer(self) -> Peer { @peer }
-
-pub spec fn Member.turn_to_leave(self) -> Int { @turn.value() }
-
-pub spec fn Member.lists(self, name: Str) -> Bool { @silences.has(name) }
-
-pub spec fn Member.is_live(self, name: Str) -> Bool {
-  @silences.get(name) is some(silence) and silence <= @patience
-}
-
-pub spec fn Member.knows_left(self, name: Str) -> Bool { @leavers.has(name) }
-
-// The run in which it knows that a name has left.
-pub spec fn Member.left_in(self, name: Str) -> Int? { @leavers.get(name) }
-
-pub spec fn is_in_order(names: [Text]) -> Bool {
-  every i in 0..names.size {
-    every j in 0..i { names[j] < names[i] }
-  }
-}
-
-// Whether these are all its live neighbors, in order of name.
-pub spec fn Member.has_live_neighbors(self, names: [Text]) -> Bool {
-  is_in_order(names) and every name: Text { names.has(name) == @is_live(name) }
-}
-
-// Whether it has the same neighbors, each silent for one more tick, unless it has left.
-spec fn Member.has_counted_since(self, before: Member) -> Bool {
-  every name: Text {
-    if before.silences.get(name) is some(silence) {
-      @silences.get(name) is some(now) and now == silence + if @has_left { 0 } else { 1 }
-    } else {
-      not @lists(name)
-    }
-  }
-}
-
-// Whether the message is from this member's run to that neighbor, with all that it has sent there.
-spec fn Member.is_own(self, message: Message, to: Str) -> Bool {
-  message.to == to
-    and @peer.is_addressed(message, message.stamp.sequence)
-    and @peer.has_whole_total(message)
-}
-
-// Whether the message is for this member, from another, and later than all that came from there.
-pub spec fn Member.is_news(self, message: Message) -> Bool {
-  message.to == @peer.name
-    and message.from != @peer.name
-    and (if message.to_run is some(run) { run <= @peer.run })
-    and not @peer.has_passed(message)
-}
-
-// Whether the sender is now a neighbor with no silence, the total counts as it would for a peer,
-// and nobody else's standing has changed.
-spec fn Member.has_taken_message(self, before: Member, message: Message) -> Bool {
-  @peer.latest_from(message.from) == message.stamp
-    and @silences.get(message.from) == 0
-    and (every part: Part {
-      counts = not @has_left and not message.is_write_off and message.is_for_run(@peer.run)
-      @peer.received_from(message.from, part) == if counts { message.total.steps(part) } else { 0 }
-    })
-    and every other: Text {
-      other == message.from
-        or (@silences.get(other) == before.silences.get(other)
-          and @left_in(other) == before.left_in(other))
-    }
-}
-
-// Whether this member has left, and its turn comes before that of the farewell's sender.
-spec fn Member.leaves_before(self, farewell: Farewell) -> Bool {
-  @has_left
-    and (@turn.value() < farewell.turn.value()
-      or (@turn.value() == farewell.turn.value() and @peer.name < farewell.message.from))
-}
-
-// Whether the leaver is dropped, unless the member leaves before it, the member is unsettled if the
-// departure is new, and it has gained the neighbors that the farewell introduces and no others.
-spec fn Member.has_taken_farewell(self, before: Member, farewell: Farewell) -> Bool {
-  message = farewell.message
-  @peer.latest_from(message.from) == message.stamp
-    and @left_in(message.from) == message.stamp.run
-    and @silences.get(message.from) == (if @leaves_before(farewell) { some(0) } else { none })
-    and (@has_left or @turn.value() >= farewell.turn.value())
-    and (if before.left_in(message.from) != message.stamp.run { @peer.agreements() == 0 })
-    and every other: Text {
-      is_new = is_beside(farewell.neighbors, @peer.name, other)
-        and other != @peer.name
-        and not before.lists(other)
-        and not before.knows_left(other)
-      other == message.from
-        or (@silences.get(other) == (if is_new { some(0) } else { before.silences.get(other) })
-          and @left_in(other) == before.left_in(other))
-    }
-}
-
-// Whether `other` is just before or just after `name` in the list, with the last next to the first.
-pub spec fn is_beside(names: [Text], name: Str, other: Str) -> Bool {
-  names.find(name) is some(at)
-    and (other == names[(at + names.size - 1) % names.size]
-      or other == names[(at + 1) % names.size])
 }
