@@ -8,7 +8,9 @@ import ./message { Message }
 // live ones, in order of name, so that they can find each other.
 pub data Farewell {
   message: Message,
-  turn: Integer,  // Puts members that leave together in order, as if they had left one by one.
+  // Puts members that leave together in order, as if they had left one by one. It's a big integer
+  // because a leaver has to go after whatever turn it was sent, and an Int could then overflow.
+  turn: Integer,
   neighbors: List<Text>,
 } where message.is_write_off
 

@@ -6,9 +6,9 @@ part of member
 // few ticks more, so that its farewells outlast any losses.
 pub fn Member.leave(edit self) {
   claim @has_left
-    and identical(self, Member { ..old self, peer: @peer, turn: @turn, has_left: true })
+    and identical(self, Member { ..old self, peer: @peer, has_left: true, own_turn: @own_turn })
   claim @peer.reading == old @peer.reading
-  claim if old @has_left { identical(self, old self) } else { @turn.value() > old @turn.value() }
+  claim if old @has_left { identical(self, old self) }
 
   if @has_left { return }
   for name in @silences.keys() { @peer.write_off(name) }
@@ -16,7 +16,7 @@ pub fn Member.leave(edit self) {
 
   // It goes after every leaver that it has heard from, since those may stop first. Otherwise the
   // order is shuffled. In order of name, introductions would creep round a ring one member a tick.
-  @turn = @turn.add_int(1 + Int(xxh.xxh32(@peer.name)))
+  @own_turn = @latest_turn_heard.add_int(1 + Int(xxh.xxh32(@peer.name)))
 }
 
 fn Member.hear_farewell(edit self, farewell: Farewell) -> Receipt fails Refusal {
@@ -28,11 +28,13 @@ fn Member.hear_farewell(edit self, farewell: Farewell) -> Receipt fails Refusal 
   is_first = @leavers.get(message.from) != message.stamp.run
   if is_first { @peer.write_off(message.from) }
   @leavers[message.from] = message.stamp.run
-  if not @has_left and farewell.turn.compare(@turn) > 0 { @turn = farewell.turn }
+  if not @has_left and farewell.turn.compare(@latest_turn_heard) > 0 {
+    @latest_turn_heard = farewell.turn
+  }
 
   // If two leavers dropped each other, nobody might join the neighbors of one to those of the
   // other. So the first treats the second as staying, and hands its neighbors on to it.
-  if @has_left and farewell.comes_after(@turn, @peer.name) {
+  if @own_turn is some(turn) and farewell.comes_after(turn, @peer.name) {
     @silences[message.from] = 0
   } else {
     _ = @silences.swap_remove(message.from)

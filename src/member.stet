@@ -18,10 +18,12 @@ pub type Member {
   patience: Patience,
   silences: Map<Text, Size>,  // Each neighbor, and the ticks since it was added or last heard from.
   leavers: Map<Text, Int>,    // Each name that it knows has left, and the run that said farewell.
-  turn: Integer,              // Its turn to leave, or until it does, the latest that it has heard.
   has_ticked: Bool,
-  pub readonly has_left: Bool,
+  pub readonly has_left: Bool,  // leaving.stet has all that a leaver does differently.
+  latest_turn_heard: Integer,   // In the farewells that it accepted before it left.
+  own_turn: Integer?,           // Its turn to leave, once it has.
 }
+  claim @has_left == (@own_turn is not none)
   claim not @silences.has(@peer.name)
   // Only a live neighbor can have any of its value or weight, and nobody can once it has left.
   claim every name: Text {
@@ -43,8 +45,11 @@ pub type Member {
   claim every method except [leave] { @has_left == old @has_left }
   // A leaver's turn is fixed, so two leavers always agree on which of them is first.
   claim every method {
-    if old @has_left { @turn == old @turn } else { @turn.value() >= old @turn.value() }
+    if old @has_left { @own_turn == old @own_turn }
   }
+  // It loses track of no turn that it has heard, and its own is later.
+  claim every method { @latest_turn_heard.value() >= old @latest_turn_heard.value() }
+  claim if @own_turn is some(turn) { turn.value() > @latest_turn_heard.value() }
   claim every method {
     @peer.name == old @peer.name and @peer.run == old @peer.run and @patience == old @patience
   }
@@ -84,9 +89,10 @@ pub fn Member.new(
     patience,
     silences: Map(),
     leavers: Map(),
-    turn: Integer.from_int(0),
     has_ticked: false,
     has_left: false,
+    latest_turn_heard: Integer.from_int(0),
+    own_turn: none,
   }
 
   for neighbor in neighbors { member.add_neighbor(neighbor) }
@@ -217,7 +223,7 @@ pub fn Member.tick(edit self) -> List<Packet> {
       if Farewell.decode(packet.contents) returns decoded {
         decoded is some(farewell)
           and @is_own(farewell.message, packet.to)
-          and farewell.turn == @turn
+          and @own_turn == farewell.turn
           and @has_live_neighbors(farewell.neighbors)
       }
     }
@@ -239,14 +245,13 @@ pub fn Member.tick(edit self) -> List<Packet> {
   names = @neighbor_names()
   messages = if @has_ticked { @peer.share_among(names) } else { @peer.greet(names) }
   @has_ticked = true
-  if not @has_left {
-    return messages.map(message => Packet { to: message.to, contents: message.encode() })
-  }
+  turn = @own_turn
+    else return messages.map(message => Packet { to: message.to, contents: message.encode() })
 
   live = @live_names()
   messages.map(message => Packet {
     to: message.to,
-    contents: Farewell { message, turn: copy @turn, neighbors: copy live }.encode(),
+    contents: Farewell { message, turn: copy turn, neighbors: copy live }.encode(),
   })
 }
 

@@ -4,7 +4,8 @@ part of member
 
 pub spec fn Member.as_peer(self) -> Peer { @peer }
 
-pub spec fn Member.turn_to_leave(self) -> Int { @turn.value() }
+// Its own turn, or until it leaves, the one that its own will have to be later than.
+pub spec fn Member.turn_to_leave(self) -> Int { (@own_turn else @latest_turn_heard).value() }
 
 pub spec fn Member.lists(self, name: Str) -> Bool { @silences.has(name) }
 
@@ -72,9 +73,9 @@ spec fn Member.has_taken_message(self, before: Member, message: Message) -> Bool
 
 // Whether this member has left, and its turn comes before that of the farewell's sender.
 spec fn Member.leaves_before(self, farewell: Farewell) -> Bool {
-  @has_left
-    and (@turn.value() < farewell.turn.value()
-      or (@turn.value() == farewell.turn.value() and @peer.name < farewell.message.from))
+  @own_turn is some(turn)
+    and (turn.value() < farewell.turn.value()
+      or (turn.value() == farewell.turn.value() and @peer.name < farewell.message.from))
 }
 
 // Whether the leaver is dropped, unless the member leaves before it, the member is unsettled if the
@@ -84,7 +85,7 @@ spec fn Member.has_taken_farewell(self, before: Member, farewell: Farewell) -> B
   @peer.latest_from(message.from) == message.stamp
     and @left_in(message.from) == message.stamp.run
     and @silences.get(message.from) == (if @leaves_before(farewell) { some(0) } else { none })
-    and (@has_left or @turn.value() >= farewell.turn.value())
+    and (@has_left or @latest_turn_heard.value() >= farewell.turn.value())
     and (if before.left_in(message.from) != message.stamp.run { @peer.agreements() == 0 })
     and every other: Text {
       is_new = is_beside(farewell.neighbors, @peer.name, other)
