@@ -201,31 +201,26 @@ fn Member.neighbor_names(self) -> List<Text> {
   @silences.keys().sorted()
 }
 
-fn Member.live_names(self) -> List<Text> {
-  claim @has_live_neighbors(result)
-
-  @silences.keys().filter(name => not @is_silent(name)).sorted()
-}
-
 fn Member.is_silent(self, name: Str) -> Bool {
-  @silences.get(name) is some(silence) and silence > @patience
+  @silences.get(name) is some(silence) and is_too_long(silence, @patience)
 }
+
+fn is_too_long(silence: Size, patience: Patience) -> Bool { silence > patience }
 
 // Call this on a timer, and send the packets. There's one for each neighbor, in order of name.
 pub fn Member.tick(edit self) -> List<Packet> {
   claim identical(@leavers, old @leavers) and @peer.reading == old @peer.reading
   claim @has_counted_since(old self)
+  claim every name: Text {
+    if (old @peer).has_cancelled(name) { @peer.has_cancelled(name) }
+  }
+
   claim every name: Text { result.any(packet => packet.to == name) == @lists(name) }
 
   // A leaver's packets are farewells that name its live neighbors, and any other's are messages.
   claim if @has_left {
     every packet in result {
-      if Farewell.decode(packet.contents) returns decoded {
-        decoded is some(farewell)
-          and @is_own(farewell.message, packet.to)
-          and @own_turn == farewell.turn
-          and @has_live_neighbors(farewell.neighbors)
-      }
+      if Farewell.decode(packet.contents) returns decoded { @is_own_farewell(decoded, packet.to) }
     }
   } else {
     every packet in result {
@@ -237,36 +232,52 @@ pub fn Member.tick(edit self) -> List<Packet> {
     }
   }
 
-  @count_silences()
+  if @own_turn is some(turn) { return @tick_as_leaver(turn) }
 
-  // Unless all its neighbors get the same shares, weight flows round the fleet and stays in the
-  // accounts, and a write-off brings back readings from long ago. So it shares among them all at
-  // once, and not in its first tick, before it has heard from those that named it.
-  names = @neighbor_names()
-  messages = if @has_ticked { @peer.share_among(names) } else { @peer.greet(names) }
-  @has_ticked = true
-  turn = @own_turn
-    else return messages.map(message => Packet { to: message.to, contents: message.encode() })
-
-  live = @live_names()
-  messages.map(message => Packet {
-    to: message.to,
-    contents: Farewell { message, turn: copy turn, neighbors: copy live }.encode(),
-  })
+  count_silences(edit @silences)
+  write_off_silent(edit @peer, @silences, @patience)
+  @share().map(message => Packet { to: message.to, contents: message.encode() })
 }
 
-// Counts one tick, and writes off those that are silent. A leaver counts none, and writes off all.
-fn Member.count_silences(edit self) {
-  claim identical(@leavers, old @leavers) and @peer.reading == old @peer.reading
-  claim @has_counted_since(old self)
-  claim every name, silence in @silences {
+// These two aren't methods, because a member's claims don't hold between them: a neighbor may have
+// gone silent, and not yet be written off.
+fn count_silences(edit silences: Map<Text, Size>) {
+  for _, edit silence in silences { silence += 1 }
+}
+
+fn write_off_silent(edit peer: Peer, silences: Map<Text, Size>, patience: Patience) {
+  claim every name, silence in silences {
+    if silence > patience { peer.has_written_off(name) }
+  }
+
+  claim every name: Text { peer.latest_from(name) == (old peer).latest_from(name) }
+
+  for name, silence in silences {
+    if is_too_long(silence, patience) { peer.write_off(name) }
+  }
+}
+
+// Unless all its neighbors get the same shares, weight flows round the fleet and stays in the
+// accounts, and a write-off brings back readings from long ago. So it shares among them all at
+// once, and not in its first tick, before it has heard from those that named it.
+fn Member.share(edit self) -> List<Message> {
+  proved require every name, silence in @silences {
     if @has_left or silence > @patience { @peer.has_written_off(name) }
   }
 
-  for name, edit silence in @silences {
-    if not @has_left { silence += 1 }
-    if @has_left or silence > @patience { @peer.write_off(name) }
+  claim identical(self, Member { ..old self, peer: @peer, has_ticked: true })
+  claim @peer.reading == old @peer.reading and @peer.has_only_sent_since(old @peer)
+  claim every name: Text { result.any(message => message.to == name) == @lists(name) }
+  claim every message in result {
+    @is_own(message, message.to)
+      and if @has_left or not @is_live(message.to) { message.is_write_off }
   }
+
+  names = @neighbor_names()
+  if @has_ticked { return @peer.share_among(names) }
+
+  @has_ticked = true
+  @peer.greet(names)
 }
 
 // Call this with the contents of each packet that arrives.

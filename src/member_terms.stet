@@ -47,6 +47,14 @@ spec fn Member.is_own(self, message: Message, to: Str) -> Bool {
     and @peer.has_whole_total(message)
 }
 
+// Whether it's this member's farewell to that neighbor, with its turn and its live neighbors.
+spec fn Member.is_own_farewell(self, decoded: Farewell?, to: Str) -> Bool {
+  decoded is some(farewell)
+    and @is_own(farewell.message, to)
+    and @own_turn == farewell.turn
+    and @has_live_neighbors(farewell.neighbors)
+}
+
 // Whether the message is for this member, from another, and later than all that came from there.
 pub spec fn Member.is_news(self, message: Message) -> Bool {
   message.to == @peer.name
@@ -88,14 +96,19 @@ spec fn Member.has_taken_farewell(self, before: Member, farewell: Farewell) -> B
     and (@has_left or @latest_turn_heard.value() >= farewell.turn.value())
     and (if before.left_in(message.from) != message.stamp.run { @peer.agreements() == 0 })
     and every other: Text {
-      is_new = is_beside(farewell.neighbors, @peer.name, other)
-        and other != @peer.name
-        and not before.lists(other)
-        and not before.knows_left(other)
+      is_new = before.is_introduced_by(farewell, other)
       other == message.from
         or (@silences.get(other) == (if is_new { some(0) } else { before.silences.get(other) })
           and @left_in(other) == before.left_in(other))
     }
+}
+
+// Whether the farewell gives this member that name as a new neighbor.
+spec fn Member.is_introduced_by(self, farewell: Farewell, other: Str) -> Bool {
+  is_beside(farewell.neighbors, @peer.name, other)
+    and other != @peer.name
+    and not @lists(other)
+    and not @knows_left(other)
 }
 
 // Whether `other` is just before or just after `name` in the list, with the last next to the first.

@@ -57,7 +57,14 @@ pub fn one_of_several_makes_up_for_all(
   }
 
   messages = sender.share_among(neighbors)
-  _ = recipient.receive(messages.get(at) else panic("each neighbor has a message"))
+  message = messages.get(at) else panic("each neighbor has a message")
+
+  // Without this step, the proof needs a long search.
+  prove every part: Part {
+    message.total.steps(part) == sender.sent_to(recipient.name, part)
+  }
+
+  _ = recipient.receive(message)
 }
 
 // What's in transit on a link is just what its newest message carries, whichever call made that,

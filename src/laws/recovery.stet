@@ -119,6 +119,16 @@ fn pass(edit network: Network, route: Route) {
 
   // Sending only opens a link to a member. Without this step, the proof needs a long search.
   prove if is_closed(before) { is_closed(network.peers) }
+
+  // The same goes for this one: sending only puts its recipient behind.
+  prove every i in 0..before.size {
+    every j in 0..before.size {
+      if before[j].is_up_to_date_with(before[i]) and not (i == route.from and j == route.to) {
+        network.peers[j].is_up_to_date_with(network.peers[i])
+      }
+    }
+  }
+
   network.deliver(network.sent.size - 1, route.to)
 }
 
