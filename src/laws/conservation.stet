@@ -31,6 +31,7 @@ pub proof fn fleet_adds_up(fleet: [Peer], part: Part) {
     peer.gains_add_up(fleet, part)
   }
 
+  // That adds up over the fleet. What follows says the same of what's in transit.
   prove fleet.sum(peer => peer.held.steps(part))
     == fleet.sum(peer => peer.contributed(part))
       + fleet.sum(peer => total_received(peer, fleet, part))
