@@ -1,4 +1,5 @@
 import big { Integer }
+import ../tests/checks { is_settled_on, millionth }
 
 // An amount in quarters of a unit.
 fn quarters(value: Int, weight: Int) -> Mass {
@@ -107,7 +108,7 @@ fn exchange(edit a: Peer, edit b: Peer, times: Int) {
 }
 
 fn is_settled_at(peer: Peer, average: F64) -> Bool {
-  peer.estimate() is :settled(figure) and (figure - average).abs() < 0.000001
+  is_settled_on(peer.estimate(), average, millionth)
 }
 
 test "a peer that has heard nothing estimates its own reading, and isn't settled" {

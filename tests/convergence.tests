@@ -2,6 +2,7 @@
 
 import gossip { Message, Peer }
 import random
+import ./checks { is_settled_on, millionth }
 
 type Shape = ring | one_way_ring | star | chords | full
 
@@ -66,7 +67,7 @@ fn Fleet.expect_settled(edit self) {
     @run_round()
     for peer in @living() {
       if peer.estimate() is :unreliable { continue }
-      expect peer.estimate() is :settled(figure) and (figure - average).abs() < 0.000001
+      expect is_settled_on(peer.estimate(), average, millionth)
       settled.add(peer.name)
     }
   }

@@ -2,6 +2,7 @@
 
 import gossip { Mass, Member, Packet }
 import random
+import ./checks { is_settled_on }
 
 // In a tick every member ticks, and then the packets arrive in an order that the seed chooses.
 // Those on a route that's down, or for a name that isn't running, are lost.
@@ -50,9 +51,7 @@ pub fn Fleet.made_by(self, name: Str) -> List<Packet> {
 }
 
 pub fn expect_settled_on(average: F64, members: [Member]) {
-  for member in members {
-    expect member.estimate() is :settled(figure) and (figure - average).abs() <= 0.1
-  }
+  for member in members { expect is_settled_on(member.estimate(), average, 0.1) }
 }
 
 pub fn Fleet.expect_to_settle_on(edit self, average: F64) {

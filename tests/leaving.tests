@@ -2,6 +2,7 @@
 
 import gossip { Member, Message, Packet, Peer }
 import random
+import ./checks { is_settled_on }
 import ./fleet { Fleet, expect_settled_on, holds_only_its_own, listing, names, readings, row, star }
 
 test "when the hub of a star leaves, one farewell each puts the others in a ring" {
@@ -116,9 +117,7 @@ fn MixedFleet.run(edit self, ticks: Int) {
 fn MixedFleet.expect_to_settle_on(edit self, average: F64) {
   @run(200)
   expect_settled_on(average, @members.values())
-  for _, server in @servers {
-    expect server.peer.estimate() is :settled(figure) and (figure - average).abs() <= 0.1
-  }
+  for _, server in @servers { expect is_settled_on(server.peer.estimate(), average, 0.1) }
 }
 
 test "members share a ring with peers that are used directly, and one can leave it" {

@@ -1,8 +1,9 @@
 // Runs a few members through any sequence of events, beside a plain model of who lists whom.
 
-import gossip { Mass, Member, Packet }
+import gossip { Member, Packet }
 import random
 import xxh
+import ./checks { expect_nothing_missing }
 import ./fleet { Fleet, expect_settled_on, holds_only_its_own, listing, names }
 
 const patience = 2
@@ -176,15 +177,6 @@ test "members list whom the model does, and one with no live neighbor holds just
   }
 }
 
-fn expect_nothing_missing(group: [Member]) {
-  var missing = Mass.zero()
-  for member in group {
-    missing = missing.plus(Mass.contributed(member.reading())).minus(member.held())
-  }
-
-  expect missing.is_zero()
-}
-
 test "after any joins, departures and restarts, those that stay settle on their group's average" (
   steps: List<Step>,
 ) {
@@ -200,7 +192,7 @@ test "after any joins, departures and restarts, those that stay settle on their 
   fleet.run(200)
   for name, member in fleet.members {
     group = fleet.group_of(name)
-    expect_nothing_missing(group)
+    expect_nothing_missing(group.map(other => other.reading()), group.map(other => other.held()))
     average = F64(group.sum(other => other.reading())) / F64(group.size)
     if group.size == 1 {
       expect member.estimate() == :unsettled(average)

@@ -2,6 +2,7 @@
 
 import big { Integer }
 import gossip { Mass, Message, Peer }
+import ./checks { is_settled_on, millionth }
 
 const names: List<Text> = ["ann", "bob", "cal"]
 
@@ -127,9 +128,7 @@ test "after any mishaps, the survivors hold exactly what they contributed, and s
 
   for _ in 0..30 { exchange_all(edit peers) }
   average = F64(readings.sum()) / F64(readings.size)
-  for peer in peers {
-    expect peer.estimate() is :settled(figure) and (figure - average).abs() < 0.000001
-  }
+  for peer in peers { expect is_settled_on(peer.estimate(), average, millionth) }
 }
 
 // The default tolerance is a trillionth of the largest of these.
@@ -158,7 +157,7 @@ test "peers that all have one reading stay settled on it, however unevenly they 
         edit peer = peers.first_where(peer => peer.name == message.to) else panic("it's a member")
         expect peer.receive(message) == :accepted
         if peer.estimate() is :unreliable { continue }
-        expect peer.estimate() is :settled(figure) and (figure - F64(reading)).abs() < 0.001
+        expect is_settled_on(peer.estimate(), F64(reading), 0.001)
       }
     }
   }

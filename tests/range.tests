@@ -2,6 +2,7 @@
 
 import gossip { Estimate, Member, Message, Options, Peer, Range }
 import random
+import ./checks { is_settled_on }
 import ./fleet { Fleet, expect_settled_on, names }
 
 fn expect_not_settled_outside(low: F64, high: F64, estimate: Estimate) {
@@ -55,7 +56,7 @@ fn run_ring(edit peers: List<Peer>, rounds: Int) {
 }
 
 fn are_settled_on(average: F64, peers: [Peer]) -> Bool {
-  peers.all(peer => peer.estimate() is :settled(figure) and (figure - average).abs() <= 0.1)
+  peers.all(peer => is_settled_on(peer.estimate(), average, 0.1))
 }
 
 test "a ring of peers doesn't settle below every reading when half of them drop to 0" {

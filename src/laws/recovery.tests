@@ -1,7 +1,8 @@
 // Runs the law on real histories. That shows that its conditions can be met, and goes on to what
 // isn't proved: that the estimates come right too.
 
-import ../../gossip { Mass, Options }
+import ../../gossip { Options }
+import ../../tests/checks { expect_nothing_missing, is_settled_on, millionth }
 import ./delivery { newest_message_delivers_all }
 import ./network { Start }
 
@@ -64,15 +65,6 @@ fn run_round(edit network: Network) {
   }
 }
 
-fn expect_nothing_in_transit(network: Network) {
-  var missing = Mass.zero()
-  for peer in network.peers {
-    missing = missing.plus(Mass.contributed(peer.reading)).minus(peer.held)
-  }
-
-  expect missing.is_zero()
-}
-
 test "a ring gets over any mishaps in two rounds, by either way of sharing, and then settles" (
   mishaps: List<Mishap>,
   does_last_leave: Bool,
@@ -100,13 +92,14 @@ test "a ring gets over any mishaps in two rounds, by either way of sharing, and 
     two_rounds_put_everything_right(edit network, routes.filter(route => route.to < size))
   }
 
-  expect_nothing_in_transit(network)
+  expect_nothing_missing(
+    network.peers.map(peer => peer.reading),
+    network.peers.map(peer => peer.held),
+  )
 
   for _ in 0..150 { run_round(edit network) }
   average = F64(network.peers.sum(peer => peer.reading)) / F64(size)
-  for peer in network.peers {
-    expect peer.estimate() is :settled(figure) and (figure - average).abs() < 0.000001
-  }
+  for peer in network.peers { expect is_settled_on(peer.estimate(), average, millionth) }
 }
 
 test "a link's newest message delivers all that's in transit, after its peers have moved on" {
