@@ -9,8 +9,7 @@ import ./checks { is_settled_on }
 pub data Fleet {
   members: Map<Text, Member> = Map(),
   down: Set<(Text, Text)> = Set(),
-  loss: F64 = 0.0,                  // The chance that any other packet is lost.
-  made: List<(Text, Packet)> = [],  // Every packet so far, with its sender.
+  loss: F64 = 0.0,  // The chance that any other packet is lost.
   rng: random.Rng,
 }
 
@@ -20,23 +19,37 @@ pub fn Fleet.start(edit self, name: Str, run: Int, reading: Int, neighbors: [Tex
 
 pub fn Fleet.stop(edit self, name: Str) { _ = @members.swap_remove(name) }
 
-pub fn Fleet.run(edit self, ticks: Int) {
-  for _ in 0..ticks {
-    var packets = List<(Text, Packet)>()
-    for from, edit member in @members {
-      for packet in member.tick() { packets.push((from, packet)) }
-    }
-
-    @rng.shuffle(edit packets)
-    for (from, packet) in packets {
-      is_lost = @down.has((from, packet.to)) or @rng.chance(@loss)
-      if not is_lost and edit @members.get(packet.to) is some(member) {
-        expect member.hear(packet.contents) == :accepted
-      }
-    }
-
-    @made.append(packets)
+// Returns every packet that was made, with its sender.
+pub fn Fleet.tick(edit self) -> List<(Text, Packet)> {
+  var packets = List<(Text, Packet)>()
+  for from, edit member in @members {
+    for packet in member.tick() { packets.push((from, packet)) }
   }
+
+  @rng.shuffle(edit packets)
+  for (from, packet) in packets {
+    is_lost = @down.has((from, packet.to)) or @rng.chance(@loss)
+    if not is_lost and edit @members.get(packet.to) is some(member) {
+      expect member.hear(packet.contents) == :accepted
+    }
+  }
+
+  packets
+}
+
+pub fn Fleet.run(edit self, ticks: Int) {
+  for _ in 0..ticks { _ = @tick() }
+}
+
+// Runs the fleet, and keeps its packets. A long run's would take a lot of memory.
+pub fn Fleet.record(edit self, ticks: Int) -> List<(Text, Packet)> {
+  var made = List<(Text, Packet)>()
+  for _ in 0..ticks { made.append(@tick()) }
+  made
+}
+
+pub fn made_by(name: Str, made: [(Text, Packet)]) -> List<Packet> {
+  made.filter(((from, _)) => from == name).map(((_, packet)) => packet)
 }
 
 // These members leave together, and stop after so many ticks.
@@ -46,17 +59,15 @@ pub fn Fleet.retire(edit self, leavers: [Text], ticks: Int) {
   for name in leavers { @stop(name) }
 }
 
-pub fn Fleet.made_by(self, name: Str) -> List<Packet> {
-  @made.filter(((from, _)) => from == name).map(((_, packet)) => packet)
-}
-
 pub fn expect_settled_on(average: F64, members: [Member]) {
   for member in members { expect is_settled_on(member.estimate(), average, 0.1) }
 }
 
+pub fn Fleet.expect_settled_on(self, average: F64) { expect_settled_on(average, @members.values()) }
+
 pub fn Fleet.expect_to_settle_on(edit self, average: F64) {
   @run(200)
-  expect_settled_on(average, @members.values())
+  @expect_settled_on(average)
 }
 
 pub fn holds_only_its_own(member: Member) -> Bool {
@@ -92,21 +103,28 @@ pub fn Fleet.group_of(self, name: Str) -> List<Member> {
 pub const names: List<Text> = ["ash", "elm", "fir", "oak", "yew"]
 pub const readings: List<Int> = [10, 20, 30, 40, 100]
 
-fn settled(seed: Int, neighbors_of: fn(Int) -> List<Text>) -> Fleet {
+fn five(seed: Int, neighbors_of: fn(Int) -> List<Text>) -> Fleet {
   var fleet = Fleet { rng: random.new(seed) }
   for at, name in names { fleet.start(name, 1, readings[at], neighbors_of(at)) }
+  fleet
+}
+
+// Yew is the hub, and nobody has ticked yet.
+pub fn new_star(seed: Int) -> Fleet {
+  five(seed, at => if names[at] == "yew" { copy names[..4] } else { ["yew"] })
+}
+
+fn settled(take fleet: Fleet) -> Fleet {
   fleet.expect_to_settle_on(40.0)
   fleet
 }
 
 pub fn row(seed: Int) -> Fleet {
-  settled(seed, at => [at - 1, at + 1].filter_map(beside => names.get(beside)))
+  settled(five(seed, at => [at - 1, at + 1].filter_map(beside => names.get(beside))))
 }
 
 pub fn ring(seed: Int) -> Fleet {
-  settled(seed, at => [names[(at + 4) % 5], names[(at + 1) % 5]])
+  settled(five(seed, at => [names[(at + 4) % 5], names[(at + 1) % 5]]))
 }
 
-pub fn star(seed: Int) -> Fleet {
-  settled(seed, at => if names[at] == "yew" { copy names[..4] } else { ["yew"] })
-}
+pub fn star(seed: Int) -> Fleet { settled(new_star(seed)) }

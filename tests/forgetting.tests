@@ -2,7 +2,9 @@
 
 import gossip { Mass, Member }
 import random
-import ./fleet { Fleet, expect_settled_on, holds_only_its_own, listing, ring, row, star }
+import ./fleet {
+  Fleet, expect_settled_on, holds_only_its_own, listing, made_by, new_star, ring, row, star,
+}
 
 fn row_without_fir(seed: Int) -> Fleet {
   var fleet = row(seed)
@@ -50,9 +52,9 @@ test "forgetting a live neighbor takes its reading out of the average at once" {
   unit = Mass.contributed(1).weight
   expect held == Mass { value: unit.mul_int(100), weight: unit.mul_int(4) }
 
-  fleet.made.clear()
-  fleet.expect_to_settle_on(25.0)
-  expect fleet.made.all(((_, packet)) => packet.to != "yew")
+  made = fleet.record(200)
+  fleet.expect_settled_on(25.0)
+  expect made.all(((_, packet)) => packet.to != "yew")
 }
 
 test "a forgotten neighbor that's still running comes back with its next packet" {
@@ -126,11 +128,18 @@ test "forgetting a leaver changes neither what a member holds nor its estimate" 
 }
 
 test "a forgotten name's old packets don't bring it back, and forgetting it again changes nothing" {
-  var fleet = star(1)
-  if each(true, false) { fleet.retire(["yew"], 2) } else { fleet.stop("yew") }
+  var fleet = new_star(1)
+  var made = fleet.record(200)
+  fleet.expect_settled_on(40.0)
+  if each(true, false) {
+    fleet.members["yew"].leave()
+    made.append(fleet.record(2))
+  }
+
+  fleet.stop("yew")
   fleet.run(each(0, 30))
 
-  from_yew = fleet.made_by("yew").filter(packet => packet.to == "ash")
+  from_yew = made_by("yew", made).filter(packet => packet.to == "ash")
   edit ash = fleet.members["ash"]
   ash.forget("yew")
   before = copy ash
@@ -222,8 +231,8 @@ test "a fleet that forgets its dead sends them nothing, and settles on the livin
     for _, edit member in fleet.members { member.forget(dead) }
   }
 
-  fleet.made.clear()
-  fleet.expect_to_settle_on(F64(fleet.members.values().sum(member => member.reading())) / 30.0)
-  expect fleet.made.size == 200 * 120
-  expect fleet.made.all(((_, packet)) => fleet.members.has(packet.to))
+  made = fleet.record(200)
+  fleet.expect_settled_on(F64(fleet.members.values().sum(member => member.reading())) / 30.0)
+  expect made.size == 200 * 120
+  expect made.all(((_, packet)) => fleet.members.has(packet.to))
 }

@@ -3,7 +3,10 @@
 import gossip { Member, Message, Packet, Peer }
 import random
 import ./checks { is_settled_on }
-import ./fleet { Fleet, expect_settled_on, holds_only_its_own, listing, names, readings, row, star }
+import ./fleet {
+  Fleet, expect_settled_on, holds_only_its_own, listing, made_by, names, new_star, readings, row,
+  star,
+}
 
 test "when the hub of a star leaves, one farewell each puts the others in a ring" {
   var fleet = star(each(1..4))
@@ -20,19 +23,21 @@ test "when the hub of a star leaves, one farewell each puts the others in a ring
   for name in ["ash", "fir"] { expect fleet.listed_by(name) == "elm, oak" }
   for name in ["elm", "oak"] { expect fleet.listed_by(name) == "ash, fir" }
 
-  fleet.made.clear()
-  fleet.expect_to_settle_on(25.0)
-  expect fleet.made.all(((_, packet)) => packet.to != "yew")
+  made = fleet.record(200)
+  fleet.expect_settled_on(25.0)
+  expect made.all(((_, packet)) => packet.to != "yew")
 }
 
 test "a name that has left comes back only with a higher run" {
-  var fleet = star(each(1..4))
+  var fleet = new_star(each(1..4))
+  var made = fleet.record(200)
+  fleet.expect_settled_on(40.0)
   fleet.members["yew"].leave()
-  fleet.run(1)
+  made.append(fleet.tick())
   fleet.stop("yew")
   fleet.expect_to_settle_on(25.0)
 
-  from_yew = fleet.made_by("yew")
+  from_yew = made_by("yew", made)
   expect from_yew.size == 4 * 201
   for packet in from_yew {
     edit member = fleet.members[packet.to]

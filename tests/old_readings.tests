@@ -7,10 +7,7 @@ type Loss = death | departure | restart
 
 fn Fleet.run_at(edit self, reading: Int, ticks: Int) {
   for _, edit member in @members { member.set_reading(reading) }
-  for _ in 0..ticks {
-    @made.clear()
-    @run(1)
-  }
+  @run(ticks)
 }
 
 // One that restarts reads 10, and names the neighbors that it first had.

@@ -3,7 +3,7 @@
 import gossip { Estimate, Member, Message, Options, Peer, Range }
 import random
 import ./checks { is_settled_on }
-import ./fleet { Fleet, expect_settled_on, names }
+import ./fleet { Fleet, names }
 
 fn expect_not_settled_outside(low: F64, high: F64, estimate: Estimate) {
   if estimate is :settled(figure) { expect low <= figure <= high }
@@ -11,7 +11,6 @@ fn expect_not_settled_outside(low: F64, high: F64, estimate: Estimate) {
 
 fn Fleet.run_within(edit self, low: F64, high: F64, ticks: Int) {
   for _ in 0..ticks {
-    @made.clear()
     @run(1)
     for _, member in @members { expect_not_settled_outside(low, high, member.estimate()) }
   }
@@ -32,11 +31,11 @@ test "a row that hangs off a mesh doesn't settle below every reading, until a re
   fleet.run_within(9.99, 100.01, 6)
   expect fleet.members["r9"].estimate() is :unsettled(figure) and (figure + 60.0).abs() <= 0.1
   fleet.run_within(9.99, 100.01, 10_000 - 6)
-  expect_settled_on(10.0, fleet.members.values())
+  fleet.expect_settled_on(10.0)
 
   fleet.members["r19"].set_reading(-2090)
   fleet.run_within(-2090.01, 100.01, 10_000)
-  expect_settled_on(-60.0, fleet.members.values())
+  fleet.expect_settled_on(-60.0)
 }
 
 // The peers are a ring, and a name is a position.

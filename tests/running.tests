@@ -159,9 +159,7 @@ test "a member that ticks once to its neighbor's 30 counts, if that has a patien
   phase = each(0, 15, 29)
   for tick in 0..3000 {
     if tick % 30 == phase { _ = fleet.members["0"].hear(slow.tick()[0].contents) }
-    fleet.made.clear()
-    fleet.run(1)
-    for (_, packet) in fleet.made {
+    for (_, packet) in fleet.tick() {
       if packet.to == "slow" { _ = slow.hear(packet.contents) }
     }
   }

@@ -1,6 +1,6 @@
 // Those who stay have to end up joined, however many members leave together.
 
-import gossip { Member }
+import gossip { Member, Packet }
 import random
 import ./fleet { Fleet, listing }
 
@@ -66,14 +66,15 @@ test "two newcomers are joined when a ring of 20 with chords leaves at once, des
 }
 
 // A tick in which only some members tick, and packets may be lost, or turn up late or again.
-fn Fleet.stumble(edit self) {
+// They're drawn from the latest in `made`, which it adds to.
+fn Fleet.stumble(edit self, edit made: List<(Text, Packet)>) {
   for from, edit member in @members {
     if @rng.chance(0.8) {
-      @made.append(member.tick().map(packet => (Text(from), packet)))
+      made.append(member.tick().map(packet => (Text(from), packet)))
     }
   }
 
-  recent = @made.last_items(400)
+  recent = made.last_items(400)
   for (_, packet) in @rng.sample(recent, recent.size / 2) {
     if edit @members.get(packet.to) is some(member) { _ = member.hear(packet.contents) }
   }
@@ -90,23 +91,23 @@ fn Fleet.start_any_shape(edit self) -> (List<Text>, List<Text>) {
     @start(name, 1, 50, neighbors)
   }
 
-  @run(@rng.between(1, 3))
   (copy core, copy names[core.size..])
 }
 
-// The leavers go within a few ticks of each other, and keep ticking until all is quiet.
-fn Fleet.retire_anyhow(edit self, leavers: [Text]) {
+// The leavers go within a few ticks of each other, and keep ticking until all is quiet. The
+// packets that were made before may turn up again meanwhile.
+fn Fleet.retire_anyhow(edit self, leavers: [Text], take made: List<(Text, Packet)>) {
   chance_of_pause = @rng.float().powi(3)
   var pauses = 0
   for name in leavers {
     @members[name].leave()
     if pauses < 10 and @rng.chance(chance_of_pause) {
-      @stumble()
+      @stumble(edit made)
       pauses += 1
     }
   }
 
-  for _ in 0..@rng.below(5) { @stumble() }
+  for _ in 0..@rng.below(5) { @stumble(edit made) }
   @retire(leavers, 20)
 }
 
@@ -115,8 +116,9 @@ test "those who stay are joined and list no leaver, whoever leaves and however t
 ) {
   var fleet = Fleet { rng: random.new(seed) }
   (core, _) = fleet.start_any_shape()
+  made = fleet.record(fleet.rng.between(1, 3))
   chance_of_staying = fleet.rng.float().powi(3)
-  fleet.retire_anyhow(core.filter(_ => not fleet.rng.chance(chance_of_staying)))
+  fleet.retire_anyhow(core.filter(_ => not fleet.rng.chance(chance_of_staying)), made)
 
   for _, member in fleet.members {
     expect member.neighbors().all(neighbor => fleet.members.has(neighbor.name))
@@ -130,16 +132,18 @@ test "two that were retired and came back are joined, though leavers think that 
 ) {
   var fleet = Fleet { rng: random.new(seed) }
   (core, fringe) = fleet.start_any_shape()
+  fleet.run(fleet.rng.between(1, 3))
   for name in fringe {
     for other in core { fleet.members[name].add_neighbor(other) }
   }
 
   fleet.retire(fringe, 20)
-  fleet.made.clear()  // With each other's old farewells, the two would meet the limit on old news.
   for name in fringe[..2] { fleet.start(name, 2, 50, [fleet.pick(core)]) }
-  fleet.run(1)
 
-  fleet.retire_anyhow(core)
+  // No earlier packet turns up again. With each other's old farewells, the two would meet the limit
+  // on old news.
+  made = fleet.tick()
+  fleet.retire_anyhow(core, made)
   expect fleet.is_joined()
 }
 
@@ -197,11 +201,7 @@ test "when half of 2,000 leave at once, the rest are joined, and not by too many
   fleet.run(2)
 
   for name in names[..1000] { fleet.members[name].leave() }
-  for _ in 0..30 {
-    fleet.made.clear()
-    fleet.run(1)
-    expect fleet.made.size <= 120_000
-  }
+  for _ in 0..30 { expect fleet.tick().size <= 120_000 }
 
   for name in names[..1000] { fleet.stop(name) }
   expect fleet.is_joined()
