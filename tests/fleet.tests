@@ -1,4 +1,4 @@
-// A small fleet of members, for the tests of joining, leaving and forgetting.
+// The pretend network that the tests of members run on.
 
 import gossip { Mass, Member, Packet }
 import random
@@ -9,7 +9,8 @@ import ./checks { is_settled_on }
 pub data Fleet {
   members: Map<Text, Member> = Map(),
   down: Set<(Text, Text)> = Set(),
-  loss: F64 = 0.0,  // The chance that any other packet is lost.
+  loss: F64 = 0.0,            // The chance that any other packet is lost.
+  keeps_order: Bool = false,  // Packets arrive as they were made, and aren't shuffled.
   rng: random.Rng,
 }
 
@@ -26,7 +27,7 @@ pub fn Fleet.tick(edit self) -> List<(Text, Packet)> {
     for packet in member.tick() { packets.push((from, packet)) }
   }
 
-  @rng.shuffle(edit packets)
+  if not @keeps_order { @rng.shuffle(edit packets) }
   for (from, packet) in packets {
     is_lost = @down.has((from, packet.to)) or @rng.chance(@loss)
     if not is_lost and edit @members.get(packet.to) is some(member) {
@@ -70,6 +71,16 @@ pub fn Fleet.expect_to_settle_on(edit self, average: F64) {
   @expect_settled_on(average)
 }
 
+// A member that's joined to nobody else has its own reading, and never settles.
+pub fn expect_average_of(group: [Member], member: Member) {
+  average = F64(group.sum(other => other.reading())) / F64(group.size)
+  if group.size == 1 {
+    expect member.estimate() == :unsettled(average)
+  } else {
+    expect_settled_on(average, [member])
+  }
+}
+
 pub fn holds_only_its_own(member: Member) -> Bool {
   member.held() == Mass.contributed(member.reading())
 }
@@ -103,15 +114,23 @@ pub fn Fleet.group_of(self, name: Str) -> List<Member> {
 pub const names: List<Text> = ["ash", "elm", "fir", "oak", "yew"]
 pub const readings: List<Int> = [10, 20, 30, 40, 100]
 
-fn five(seed: Int, neighbors_of: fn(Int) -> List<Text>) -> Fleet {
+// Its members take the five readings in turn, so they average 40. Nobody has ticked yet.
+fn new_fleet(seed: Int, members: [Text], neighbors_of: fn(Int) -> List<Text>) -> Fleet {
   var fleet = Fleet { rng: random.new(seed) }
-  for at, name in names { fleet.start(name, 1, readings[at], neighbors_of(at)) }
+  for at, name in members { fleet.start(name, 1, readings[at % 5], neighbors_of(at)) }
   fleet
 }
 
-// Yew is the hub, and nobody has ticked yet.
+pub fn ring_neighbors(members: [Text], at: Int) -> List<Text> {
+  [members[(at + members.size - 1) % members.size], members[(at + 1) % members.size]]
+}
+
+pub fn new_ring(seed: Int, members: [Text]) -> Fleet {
+  new_fleet(seed, members, at => ring_neighbors(members, at))
+}
+
 pub fn new_star(seed: Int) -> Fleet {
-  five(seed, at => if names[at] == "yew" { copy names[..4] } else { ["yew"] })
+  new_fleet(seed, names, at => if names[at] == "yew" { copy names[..4] } else { ["yew"] })
 }
 
 fn settled(take fleet: Fleet) -> Fleet {
@@ -120,11 +139,9 @@ fn settled(take fleet: Fleet) -> Fleet {
 }
 
 pub fn row(seed: Int) -> Fleet {
-  settled(five(seed, at => [at - 1, at + 1].filter_map(beside => names.get(beside))))
+  settled(new_fleet(seed, names, at => [at - 1, at + 1].filter_map(beside => names.get(beside))))
 }
 
-pub fn ring(seed: Int) -> Fleet {
-  settled(five(seed, at => [names[(at + 4) % 5], names[(at + 1) % 5]]))
-}
+pub fn ring(seed: Int) -> Fleet { settled(new_ring(seed, names)) }
 
 pub fn star(seed: Int) -> Fleet { settled(new_star(seed)) }

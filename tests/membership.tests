@@ -4,7 +4,7 @@ import gossip { Member, Packet }
 import random
 import xxh
 import ./checks { expect_nothing_missing }
-import ./fleet { Fleet, expect_settled_on, holds_only_its_own, listing, names }
+import ./fleet { Fleet, expect_average_of, holds_only_its_own, listing, names }
 
 const patience = 2
 
@@ -193,12 +193,7 @@ test "after any joins, departures and restarts, those that stay settle on their 
   for name, member in fleet.members {
     group = fleet.group_of(name)
     expect_nothing_missing(group.map(other => other.reading()), group.map(other => other.held()))
-    average = F64(group.sum(other => other.reading())) / F64(group.size)
-    if group.size == 1 {
-      expect member.estimate() == :unsettled(average)
-    } else {
-      expect_settled_on(average, [member])
-    }
+    expect_average_of(group, member)
   }
 }
 

@@ -1,109 +1,70 @@
-// How members get over links that go down, and over deaths and restarts.
+// How members get over links that go down, and over deaths.
 
-import gossip { Member, Message, Packet }
-import ./fleet { expect_settled_on }
+import gossip { Member, Message }
+import random
+import ./fleet { Fleet, expect_average_of, expect_settled_on, names, new_ring, ring_neighbors }
 
-// A ring of members, each named by its position. In a tick every member sends, and then the packets
-// arrive, apart from those on a route that's down.
-type Ring { members: List<Member>, down: Set<Route> = Set() }
-data Route { from: Int, to: Int }
+// Nothing is left to chance in these rings, so only the routes that are down lose packets.
+fn orderly_ring(members: [Text]) -> Fleet { Fleet { ..new_ring(1, members), keeps_order: true } }
 
-fn ring_member(who: Int, size: Int, run: Int, load: Int) -> Member {
-  Member("{who}", run, load, ["{(who + 1) % size}", "{(who + size - 1) % size}"])
-}
-
-fn Ring.new(loads: [Int]) -> Ring {
-  Ring { members: List.filled_by(loads.size, who => ring_member(who, loads.size, 1, loads[who])) }
-}
-
-fn Ring.cut(edit self, from: Int, to: Int) { @down.add(Route { from, to }) }
-
-// To the others, a member that's cut off altogether is dead.
-fn Ring.kill(edit self, who: Int) {
-  for other in 0..@members.size {
-    @cut(who, other)
-    @cut(other, who)
-  }
-}
-
-fn Ring.deliver(edit self, packet: Packet) {
-  to = packet.to.to_int() else panic("a name is a position")
-  _ = @members[to].hear(packet.contents)
-}
-
-fn Ring.run(edit self, ticks: Int) {
-  for _ in 0..ticks {
-    var packets = List<Packet>()
-    for from, edit member in @members {
-      for packet in member.tick() {
-        to = packet.to.to_int() else panic("a name is a position")
-        if not @down.has(Route { from, to }) { packets.push(packet) }
-      }
-    }
-
-    for packet in packets { @deliver(packet) }
-  }
-}
-
-fn Ring.expect_to_settle_on(edit self, average: F64) {
-  @run(200)
-  expect_settled_on(average, @members)
-}
-
-const five_loads: List<Int> = [10, 20, 30, 40, 100]
-
-fn settled_ring() -> Ring {
-  var ring = Ring(five_loads)
+fn settled_ring() -> Fleet {
+  var ring = orderly_ring(names)
   ring.expect_to_settle_on(40.0)
   ring
 }
 
+fn Fleet.cut(edit self, from: Str, to: Str) { @down.add((from, to)) }
+
+fn Fleet.restart_in_ring(edit self, at: Int, reading: Int) {
+  @start(names[at], @members[names[at]].run() + 1, reading, ring_neighbors(names, at))
+}
+
 test "a ring keeps its average while a link is down in one direction, and when that's mended" {
   var ring = settled_ring()
-  ring.cut(0, 1)
+  ring.cut("ash", "elm")
   ring.expect_to_settle_on(40.0)
   ring.run(1000)
-  expect_settled_on(40.0, ring.members)
+  ring.expect_settled_on(40.0)
 
-  ring.members[0].set_reading(60)
+  ring.members["ash"].set_reading(60)
   ring.expect_to_settle_on(50.0)
   ring.down.clear()
   ring.expect_to_settle_on(50.0)
 }
 
 test "a link may be down in one direction before anyone has heard anyone" {
-  var ring = Ring(five_loads)
-  ring.cut(0, 1)
+  var ring = orderly_ring(names)
+  ring.cut("ash", "elm")
   ring.expect_to_settle_on(40.0)
 }
 
 test "a link that's down in one direction doesn't drain a ring of 30" {
-  var ring = Ring(List.filled_by(30, who => five_loads[who % 5]))
+  var ring = orderly_ring(List.filled_by(30, who => "{who}"))
   ring.run(200)
-  ring.cut(0, 1)
+  ring.cut("0", "1")
   ring.run(2000)
-  expect_settled_on(40.0, ring.members)
+  ring.expect_settled_on(40.0)
 }
 
 test "either end of a link that's down in one direction may restart" {
   var ring = settled_ring()
-  ring.cut(0, 1)
+  ring.cut("ash", "elm")
   ring.run(200)
-  (who, load) = each((0, 35), (1, 45))
-  ring.members[who] = ring_member(who, 5, 2, load)
+  (who, reading) = each((0, 35), (1, 45))
+  ring.restart_in_ring(who, reading)
   ring.expect_to_settle_on(45.0)
 }
 
 test "a member that can't hear, or can't be heard, is left out until that's mended" {
   var ring = settled_ring()
   is_deaf = each(true, false)
-  for neighbor in [0, 3] {
-    if is_deaf { ring.cut(neighbor, 4) } else { ring.cut(4, neighbor) }
+  for neighbor in ["ash", "oak"] {
+    if is_deaf { ring.cut(neighbor, "yew") } else { ring.cut("yew", neighbor) }
   }
 
   ring.run(200)
-  expect_settled_on(25.0, ring.members[..4])
-  expect ring.members[4].estimate() == :unsettled(100.0)
+  expect_settled_on(25.0, names[..4].map(name => ring.members[name]))
+  expect ring.members["yew"].estimate() == :unsettled(100.0)
   ring.down.clear()
   ring.expect_to_settle_on(40.0)
 }
@@ -121,40 +82,45 @@ fn would_share_with(take member: Member, neighbor: Str) -> Bool {
 
 test "a link that was down both ways may come back one direction at a time" {
   var ring = settled_ring()
-  ring.cut(0, 1)
-  ring.cut(1, 0)
+  ring.cut("ash", "elm")
+  ring.cut("elm", "ash")
   ring.run(100)
-  _ = ring.down.swap_remove(each(Route { from: 0, to: 1 }, Route { from: 1, to: 0 }))
+  (from, to) = each(("ash", "elm"), ("elm", "ash"))
+  _ = ring.down.swap_remove((from, to))
   ring.expect_to_settle_on(40.0)
-  expect not would_share_with(ring.members[0], "1") and not would_share_with(ring.members[1], "0")
+  expect not would_share_with(ring.members["ash"], "elm")
+  expect not would_share_with(ring.members["elm"], "ash")
 
   ring.down.clear()
   ring.expect_to_settle_on(40.0)
-  expect would_share_with(ring.members[0], "1") and would_share_with(ring.members[1], "0")
+  expect would_share_with(ring.members["ash"], "elm")
+  expect would_share_with(ring.members["elm"], "ash")
 }
 
 test "a dead member is written off, though its last packets keep turning up" {
   var ring = settled_ring()
-  last_packets = ring.members[4].tick()
-  ring.kill(4)
+  last_packets = ring.members["yew"].tick()
+  ring.stop("yew")
   for _ in 0..200 {
     ring.run(1)
-    for packet in last_packets { ring.deliver(packet) }
+    for packet in last_packets { _ = ring.members[packet.to].hear(packet.contents) }
   }
 
-  expect_settled_on(25.0, ring.members[..4])
+  ring.expect_settled_on(25.0)
 }
 
 test "a death doesn't bring back readings from long ago" {
-  var ring = Ring(List.filled(20, 100))
+  members = List.filled_by(20, who => "{who}")
+  var ring = Fleet { keeps_order: true, rng: random.new(1) }
+  for at, name in members { ring.start(name, 1, 100, ring_neighbors(members, at)) }
   ring.run(2000)
-  for edit member in ring.members { member.set_reading(10) }
+  for _, edit member in ring.members { member.set_reading(10) }
   ring.run(1000)
 
-  ring.kill(0)
+  ring.stop("0")
   for _ in 0..200 {
     ring.run(1)
-    for member in ring.members[1..] {
+    for _, member in ring.members {
       expect member.estimate() is :settled(figure) | :unsettled(figure)
         and (figure - 10.0).abs() <= 0.1
     }
@@ -167,46 +133,43 @@ type Ticks = Int where 0 <= it <= 40  // Up to twice the patience.
 // A route is given by its sender, and by whether it goes forward round the ring.
 type Mishap = cut(Place, Bool) | mend(Place, Bool) | restart(Place, u8) | wait(Ticks)
 
-fn route_from(from: Place, is_forward: Bool) -> Route {
-  Route { from, to: (from + if is_forward { 1 } else { 4 }) % 5 }
+fn next_place(from: Place, is_forward: Bool) -> Place {
+  (from + if is_forward { 1 } else { 4 }) % 5
 }
 
-// The members that one can reach, itself included, by links that work both ways.
-fn Ring.group_of(self, who: Place) -> List<Member> {
+fn route(from: Place, to: Place) -> (Text, Text) { (names[from], names[to]) }
+
+// The members that one can reach, itself included, by links that work both ways. This goes by the
+// routes, and not by whom the members list as Fleet.group_of does, so it checks their lists too.
+fn Fleet.group_by_routes(self, who: Place) -> List<Member> {
   var group = Set.of([Int(who)])
   for is_forward in [true, false] {
-    var route = route_from(who, is_forward)
-    while not @down.has(route) and not @down.has(Route { from: route.to, to: route.from }) {
-      if not group.add(route.to) { break }
-      route = route_from(route.to, is_forward)
+    var from = who, to = next_place(who, is_forward)
+    while not @down.has(route(from, to)) and not @down.has(route(to, from)) {
+      if not group.add(to) { break }
+      (from, to) = (to, next_place(to, is_forward))
     }
   }
 
-  group.keys().map(place => @members[place])
+  group.keys().map(place => @members[names[place]])
 }
 
 test "whichever routes go down, each member settles on the average of those that it's joined to" (
   mishaps: List<Mishap>,
 ) {
-  var ring = Ring(five_loads)
+  var ring = orderly_ring(names)
   for mishap in mishaps {
     match mishap {
-      :cut(from, is_forward) => ring.down.add(route_from(from, is_forward))
-      :mend(from, is_forward) => _ = ring.down.swap_remove(route_from(from, is_forward))
-      :restart(who, load) =>
-        ring.members[who] = ring_member(who, 5, ring.members[who].run() + 1, load)
+      :cut(from, is_forward) => ring.down.add(route(from, next_place(from, is_forward)))
+      :mend(from, is_forward) =>
+        _ = ring.down.swap_remove(route(from, next_place(from, is_forward)))
+      :restart(who, reading) => ring.restart_in_ring(who, reading)
       :wait(ticks) => ring.run(ticks)
     }
   }
 
   ring.run(200)
-  for who, member in ring.members {
-    group = ring.group_of(who)
-    average = F64(group.sum(other => other.reading())) / F64(group.size)
-    if group.size == 1 {
-      expect member.estimate() == :unsettled(average)
-    } else {
-      expect_settled_on(average, [member])
-    }
+  for who, name in names {
+    expect_average_of(ring.group_by_routes(who), ring.members[name])
   }
 }
