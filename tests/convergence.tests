@@ -1,4 +1,4 @@
-// Runs fleets of several shapes over a bad network, and looks at what their estimates come to.
+// Runs fleets of peers in several shapes over a bad network, to see what their estimates come to.
 
 import gossip { Message, Peer }
 import random
@@ -16,8 +16,9 @@ fn neighbors_of(shape: Shape, who: Int, size: Int) -> List<Int> {
   }
 }
 
-// A peer's name is its position.
-type Fleet {
+// Peers that are used directly, and that the test tells who to share with. A peer's name is its
+// position.
+type PeerFleet {
   shape: Shape,
   peers: List<Peer>,
   in_flight: List<Message> = [],
@@ -25,14 +26,14 @@ type Fleet {
   dead: Int? = none,
 }
 
-fn Fleet.new(shape: Shape, size: Size, seed: Int) -> Fleet {
+fn PeerFleet.new(shape: Shape, size: Size, seed: Int) -> PeerFleet {
   var rng = random.new(seed)
-  Fleet { shape, peers: List.filled_by(size, who => Peer("{who}", 1, rng.below(1000))), rng }
+  PeerFleet { shape, peers: List.filled_by(size, who => Peer("{who}", 1, rng.below(1000))), rng }
 }
 
 // Each peer shares with all its neighbors or with one, by chance. A third of the messages are lost,
 // and the others come in any order. Some come rounds later, and some come again.
-fn Fleet.run_round(edit self) {
+fn PeerFleet.run_round(edit self) {
   for who in 0..@peers.size {
     if who == @dead { continue }
     neighbors = neighbors_of(@shape, who, @peers.size).map(other => "{other}")
@@ -52,15 +53,15 @@ fn Fleet.run_round(edit self) {
   }
 }
 
-fn Fleet.run(edit self, rounds: Int) {
+fn PeerFleet.run(edit self, rounds: Int) {
   for _ in 0..rounds { @run_round() }
 }
 
-fn Fleet.living(self) -> List<Peer> { @peers.filter(peer => peer.name.to_int() != @dead) }
+fn PeerFleet.living(self) -> List<Peer> { @peers.filter(peer => peer.name.to_int() != @dead) }
 
 // Any peer may be short of weight for a moment, so each is looked at over several rounds. It has to
 // give the right answer in some of them, and may give no other answer in any.
-fn Fleet.expect_settled(edit self) {
+fn PeerFleet.expect_settled(edit self) {
   average = F64(@living().sum(peer => peer.reading)) / F64(@living().size)
   var settled = Set<Text>()
   for _ in 0..20 {
@@ -76,7 +77,7 @@ fn Fleet.expect_settled(edit self) {
 }
 
 test "every shape of fleet settles on the average, and again after its readings change" {
-  var fleet = Fleet(each(Shape.all), 10, each(1, 2))
+  var fleet = PeerFleet(each(Shape.all), 10, each(1, 2))
   fleet.run(1000)
   fleet.expect_settled()
 
@@ -90,7 +91,7 @@ test "every shape of fleet settles on the average, and again after its readings 
 }
 
 test "a fleet that has run for a long time gets over a restart, and then a death" {
-  var fleet = Fleet(each(Shape.ring, Shape.chords, Shape.full), 10, 3)
+  var fleet = PeerFleet(each(Shape.ring, Shape.chords, Shape.full), 10, 3)
   fleet.run(1000)
   fleet.peers[4] = Peer("4", 2, 5000)
   fleet.run(600)
@@ -104,7 +105,7 @@ test "a fleet that has run for a long time gets over a restart, and then a death
 }
 
 test "a ring whose links go one way gets over a restart" {
-  var fleet = Fleet(:one_way_ring, 10, each(1, 2))
+  var fleet = PeerFleet(:one_way_ring, 10, each(1, 2))
   fleet.run(1000)
   fleet.peers[4] = Peer("4", 2, 5000)
   fleet.run(1500)
@@ -112,7 +113,7 @@ test "a ring whose links go one way gets over a restart" {
 }
 
 test "in a well-connected fleet, no peer settles far from the average on its way there" {
-  var fleet = Fleet(each(Shape.chords, Shape.full), 20, each(0..5))
+  var fleet = PeerFleet(each(Shape.chords, Shape.full), 20, each(0..5))
   average = F64(fleet.peers.sum(peer => peer.reading)) / 20.0
   for _ in 0..200 {
     fleet.run_round()

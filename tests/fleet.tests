@@ -3,11 +3,13 @@
 import gossip { Mass, Member, Packet }
 import random
 import ./checks { is_settled_on }
+import ./server { Server }
 
 // In a tick every member ticks, and then the packets arrive in an order that the seed chooses.
 // Those on a route that's down, or for a name that isn't running, are lost.
 pub data Fleet {
   members: Map<Text, Member> = Map(),
+  servers: Map<Text, Server> = Map(),  // These tick and hear beside the members.
   down: Set<(Text, Text)> = Set(),
   loss: F64 = 0.0,            // The chance that any other packet is lost.
   keeps_order: Bool = false,  // Packets arrive as they were made, and aren't shuffled.
@@ -27,15 +29,25 @@ pub fn Fleet.tick(edit self) -> List<(Text, Packet)> {
     for packet in member.tick() { packets.push((from, packet)) }
   }
 
+  for from, edit server in @servers {
+    for packet in server.tick() { packets.push((from, packet)) }
+  }
+
   if not @keeps_order { @rng.shuffle(edit packets) }
   for (from, packet) in packets {
     is_lost = @down.has((from, packet.to)) or @rng.chance(@loss)
-    if not is_lost and edit @members.get(packet.to) is some(member) {
-      expect member.hear(packet.contents) == :accepted
-    }
+    if not is_lost { @deliver(packet) }
   }
 
   packets
+}
+
+fn Fleet.deliver(edit self, packet: Packet) {
+  if edit @members.get(packet.to) is some(member) {
+    expect member.hear(packet.contents) == :accepted
+  }
+
+  if edit @servers.get(packet.to) is some(server) { server.hear(packet.contents) }
 }
 
 pub fn Fleet.run(edit self, ticks: Int) {
@@ -60,11 +72,19 @@ pub fn Fleet.retire(edit self, leavers: [Text], ticks: Int) {
   for name in leavers { @stop(name) }
 }
 
+// How near to the average a settled member has to be.
+const margin = 0.1
+
 pub fn expect_settled_on(average: F64, members: [Member]) {
-  for member in members { expect is_settled_on(member.estimate(), average, 0.1) }
+  for member in members { expect is_settled_on(member.estimate(), average, margin) }
 }
 
-pub fn Fleet.expect_settled_on(self, average: F64) { expect_settled_on(average, @members.values()) }
+pub fn Fleet.expect_settled_on(self, average: F64) {
+  expect_settled_on(average, @members.values())
+  for _, server in @servers {
+    expect is_settled_on(server.peer.estimate(), average, margin)
+  }
+}
 
 pub fn Fleet.expect_to_settle_on(edit self, average: F64) {
   @run(200)

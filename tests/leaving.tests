@@ -1,12 +1,12 @@
 // What a departure does to the leaver, and to the fleet that it leaves.
 
-import gossip { Member, Message, Packet, Peer }
+import gossip { Member }
 import random
-import ./checks { is_settled_on }
 import ./fleet {
-  Fleet, expect_settled_on, holds_only_its_own, listing, made_by, names, new_star, readings, row,
-  star,
+  Fleet, expect_settled_on, holds_only_its_own, listing, made_by, names, new_star, readings,
+  ring_neighbors, row, star,
 }
+import ./server { Server }
 
 test "when the hub of a star leaves, one farewell each puts the others in a ring" {
   var fleet = star(each(1..4))
@@ -85,62 +85,19 @@ test "a leaver introduces a newcomer that knows nobody else" {
   fleet.expect_to_settle_on(30.0)
 }
 
-// A server from before there were members, which uses a Peer directly.
-type Server { peer: Peer, silences: Map<Text, Int> }
-
-fn Server.tick(edit self) -> List<Packet> {
-  for neighbor in @silences.keys() {
-    @silences.increment(neighbor)
-    if @silences[neighbor] > 20 { @peer.write_off(neighbor) }
-  }
-
-  messages = @peer.share_among(@silences.keys())
-  messages.map(message => Packet { to: message.to, contents: message.encode() })
-}
-
-fn Server.hear(edit self, contents: [u8]) {
-  message = Message.decode(contents) else return
-  if @peer.receive(message) == :accepted { @silences[message.from] = 0 }
-}
-
-type MixedFleet { members: Map<Text, Member>, servers: Map<Text, Server>, rng: random.Rng }
-
-fn MixedFleet.run(edit self, ticks: Int) {
-  for _ in 0..ticks {
-    var packets = List<Packet>()
-    for _, edit member in @members { packets.append(member.tick()) }
-    for _, edit server in @servers { packets.append(server.tick()) }
-
-    @rng.shuffle(edit packets)
-    for packet in packets {
-      if edit @members.get(packet.to) is some(member) { _ = member.hear(packet.contents) }
-      if edit @servers.get(packet.to) is some(server) { server.hear(packet.contents) }
-    }
-  }
-}
-
-fn MixedFleet.expect_to_settle_on(edit self, average: F64) {
-  @run(200)
-  expect_settled_on(average, @members.values())
-  for _, server in @servers { expect is_settled_on(server.peer.estimate(), average, 0.1) }
-}
-
 test "members share a ring with peers that are used directly, and one can leave it" {
-  var fleet = MixedFleet { members: Map(), servers: Map(), rng: random.new(each(1..4)) }
+  var fleet = Fleet { rng: random.new(each(1..4)) }
   for at, name in names {
-    neighbors = [names[(at + 1) % 5], names[(at + 4) % 5]]
+    neighbors = ring_neighbors(names, at)
     if name is "ash" | "fir" {
-      silences = Map.of(neighbors, neighbor => (neighbor, 0))
-      fleet.servers[name] = Server { peer: Peer(name, 1, readings[at]), silences }
+      fleet.servers[name] = Server(name, readings[at], neighbors)
     } else {
-      fleet.members[name] = Member(name, 1, readings[at], neighbors)
+      fleet.start(name, 1, readings[at], neighbors)
     }
   }
 
   fleet.expect_to_settle_on(40.0)
-  fleet.members["yew"].leave()
-  fleet.run(5)
-  _ = fleet.members.swap_remove("yew")
+  fleet.retire(["yew"], 5)
   fleet.expect_to_settle_on(25.0)
 }
 
