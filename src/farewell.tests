@@ -55,8 +55,8 @@ const sample_hex =
   "83162c31439fd787610ac60db815ef492d96b2c50ef6436173688207642bd302192c01437965770182949119"
     + "ce4130413001820b23a6850a18644137624361736843656c6d"
 
-// Members of different builds have to read each other's. A round trip can't show that.
-test "a farewell from an earlier build reads back, and is written the same way" {
+// A whole fleet has to be upgraded together if the bytes change. A round trip can't show that.
+test "a farewell's bytes stay as they are in today's format" {
   packet = codec.from_hex(sample_hex) else panic("it's hex")
   expect Farewell.decode(packet) == naming(["ash", "elm"])
   expect naming(["ash", "elm"]).encode() == packet

@@ -28,7 +28,7 @@ test "a message that's cut short or has bytes after it is refused" {
 test "an ordinary message fits easily in a datagram" { expect sample().encode().size < 150 }
 
 // A whole fleet has to be upgraded together if the bytes change. A round trip can't show that.
-test "a packet from an earlier build reads back, and is written the same way" {
+test "a message's bytes stay as they are in today's format" {
   hex = "87610ac60db815ef492d96b2c50ef643626f628207642bd31d00505c18a3011a40420f4361"
     + "6e6e1d00505c18a30182949119ce58182d3133343636313233313733383037393732363739"
     + "36383054313834343637343430373337303935353136313601820b23a68539d90219b004"

@@ -1,4 +1,4 @@
-// What a departure does to the leaver, and to the fleet that it leaves.
+// What one departure does to the leaver, and to the fleet that it leaves.
 
 import gossip { Member }
 import random
@@ -54,14 +54,6 @@ test "a name that has left comes back only with a higher run" {
   farewell = from_yew.last_where(packet => packet.to == "ash") else panic("ash was a neighbor")
   expect fleet.members["ash"].hear(farewell.contents) == :outdated
   expect fleet.listed_by("ash") == "elm, oak, yew"
-}
-
-test "members that leave together pass on each other's introductions" {
-  var fleet = row(each(1..20))
-  fleet.retire(["elm", "fir", "oak"], 5)
-  expect fleet.listed_by("ash") == "yew" and fleet.listed_by("yew") == "ash"
-  fleet.expect_to_settle_on(55.0)
-  expect fleet.listed_by("ash") == "yew" and fleet.listed_by("yew") == "ash"
 }
 
 test "to a neighbor that gets no farewell, a leaver has died" {
@@ -220,32 +212,7 @@ test "a fleet that retires half its members stays in one piece" {
   fleet.expect_to_settle_on(F64(fleet.members.values().sum(member => member.reading())) / 15.0)
 }
 
-type Place = Int where 0 <= it < 10
-
-test "a fleet stays in one piece however many leave at once, if they keep ticking" (
-  seed: Int,
-  departures: List<(Place, Bool)>,
-) {
-  var fleet = Fleet { rng: random.new(seed) }
-  for who in 0..12 {
-    fleet.start("{who}", 1, 10 * who, ["{fleet.rng.below(max(who, 1))}"])
-  }
-
-  fleet.run(1)
-
-  fleet.loss = 0.2
-  for (who, waits_a_tick) in departures {
-    fleet.members["{who}"].leave()
-    if waits_a_tick { fleet.run(1) }
-  }
-
-  fleet.loss = 0.0
-  fleet.run(10)
-  fleet.members.retain((_, member) => not member.has_left)
-  expect fleet.group_of("11").size == fleet.members.size
-}
-
-// This is a limit that NOTES.md gives.
+// This is a limit that README.md gives.
 test "two members that each think the other has left aren't introduced, until one forgets" {
   var ash = Member("ash", 1, 10, ["elm"]), elm = Member("elm", 1, 20, ["ash"])
   ash.leave()

@@ -1,7 +1,7 @@
 // In a fleet that started together, losing a member doesn't bring back readings from long ago.
 
 import random
-import ./fleet { Fleet }
+import ./fleet { Fleet, ring_neighbors }
 
 type Loss = death | departure | restart
 
@@ -46,6 +46,24 @@ test "a ring of 20 stays at 10 when it loses a member, whether one end or both n
     var fleet = copy ring
     fleet.lose("m010", loss, steps.map(step => name_at((10 + step) % 20)))
     fleet.expect_to_stay_near_ten(0.1, 1000)
+  }
+}
+
+test "in a ring of 20 whose packets arrive in order, all have an estimate of 10 right through a death" {
+  members = List.filled_by(20, who => "{who}")
+  var ring = Fleet { keeps_order: true, rng: random.new(1) }
+  for at, name in members { ring.start(name, 1, 100, ring_neighbors(members, at)) }
+  ring.run(2000)
+  for _, edit member in ring.members { member.set_reading(10) }
+  ring.run(1000)
+
+  ring.stop("0")
+  for _ in 0..200 {
+    ring.run(1)
+    for _, member in ring.members {
+      expect member.estimate() is :settled(figure) | :unsettled(figure)
+        and (figure - 10.0).abs() <= 0.1
+    }
   }
 }
 

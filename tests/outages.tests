@@ -1,7 +1,6 @@
 // How members get over links that go down, and over deaths.
 
 import gossip { Member, Message }
-import random
 import ./fleet { Fleet, expect_average_of, expect_settled_on, names, new_ring, ring_neighbors }
 
 // Nothing is left to chance in these rings, so only the routes that are down lose packets.
@@ -107,24 +106,6 @@ test "a dead member is written off, though its last packets keep turning up" {
   }
 
   ring.expect_settled_on(25.0)
-}
-
-test "a death doesn't bring back readings from long ago" {
-  members = List.filled_by(20, who => "{who}")
-  var ring = Fleet { keeps_order: true, rng: random.new(1) }
-  for at, name in members { ring.start(name, 1, 100, ring_neighbors(members, at)) }
-  ring.run(2000)
-  for _, edit member in ring.members { member.set_reading(10) }
-  ring.run(1000)
-
-  ring.stop("0")
-  for _ in 0..200 {
-    ring.run(1)
-    for _, member in ring.members {
-      expect member.estimate() is :settled(figure) | :unsettled(figure)
-        and (figure - 10.0).abs() <= 0.1
-    }
-  }
 }
 
 type Place = Int where 0 <= it < 5

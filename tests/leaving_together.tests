@@ -2,7 +2,15 @@
 
 import gossip { Member, Packet }
 import random
-import ./fleet { Fleet, listing }
+import ./fleet { Fleet, listing, row }
+
+test "members that leave together pass on each other's introductions" {
+  var fleet = row(each(1..20))
+  fleet.retire(["elm", "fir", "oak"], 5)
+  expect fleet.listed_by("ash") == "yew" and fleet.listed_by("yew") == "ash"
+  fleet.expect_to_settle_on(55.0)
+  expect fleet.listed_by("ash") == "yew" and fleet.listed_by("yew") == "ash"
+}
 
 test "when a mesh of six leaves at once, the two pairs that it joined settle together" {
   var fleet = Fleet { rng: random.new(each(1..4)) }
@@ -63,6 +71,31 @@ test "two newcomers are joined when a ring of 20 with chords leaves at once, des
     fleet.retire(ring, 50)
     expect fleet.is_joined()
   }
+}
+
+type Place = Int where 0 <= it < 10
+
+test "a tree of 12 stays in one piece when up to 10 leave at about the same time, and keep ticking" (
+  seed: Int,
+  departures: List<(Place, Bool)>,
+) {
+  var fleet = Fleet { rng: random.new(seed) }
+  for who in 0..12 {
+    fleet.start("{who}", 1, 10 * who, ["{fleet.rng.below(max(who, 1))}"])
+  }
+
+  fleet.run(1)
+
+  fleet.loss = 0.2
+  for (who, waits_a_tick) in departures {
+    fleet.members["{who}"].leave()
+    if waits_a_tick { fleet.run(1) }
+  }
+
+  fleet.loss = 0.0
+  fleet.run(10)
+  fleet.members.retain((_, member) => not member.has_left)
+  expect fleet.group_of("11").size == fleet.members.size
 }
 
 // A tick in which only some members tick, and packets may be lost, or turn up late or again.
