@@ -11,7 +11,9 @@ pub data Fleet {
   members: Map<Text, Member> = Map(),
   servers: Map<Text, Server> = Map(),  // These tick and hear beside the members.
   down: Set<(Text, Text)> = Set(),
-  loss: F64 = 0.0,            // The chance that any other packet is lost.
+  loss: F64 = 0.0,  // The chance that any other packet is lost.
+  repetition: F64 = 0.0,  // The chance that a packet is on its way again in the next tick.
+  late: List<(Text, Packet)> = [],  // Those that are.
   keeps_order: Bool = false,  // Packets arrive as they were made, and aren't shuffled.
   rng: random.Rng,
 }
@@ -22,9 +24,9 @@ pub fn Fleet.start(edit self, name: Str, run: Int, reading: Int, neighbors: [Tex
 
 pub fn Fleet.stop(edit self, name: Str) { _ = @members.swap_remove(name) }
 
-// Returns every packet that was made, with its sender.
+// Returns every packet that was on its way, with its sender.
 pub fn Fleet.tick(edit self) -> List<(Text, Packet)> {
-  var packets = List<(Text, Packet)>()
+  var packets = replace(edit @late, [])
   for from, edit member in @members {
     for packet in member.tick() { packets.push((from, packet)) }
   }
@@ -37,6 +39,7 @@ pub fn Fleet.tick(edit self) -> List<(Text, Packet)> {
   for (from, packet) in packets {
     is_lost = @down.has((from, packet.to)) or @rng.chance(@loss)
     if not is_lost { @deliver(packet) }
+    if @repetition > 0.0 and @rng.chance(@repetition) { @late.push((from, packet)) }
   }
 
   packets
@@ -44,7 +47,8 @@ pub fn Fleet.tick(edit self) -> List<(Text, Packet)> {
 
 fn Fleet.deliver(edit self, packet: Packet) {
   if edit @members.get(packet.to) is some(member) {
-    expect member.hear(packet.contents) == :accepted
+    receipt = member.hear(packet.contents)
+    expect receipt == :accepted or @repetition > 0.0
   }
 
   if edit @servers.get(packet.to) is some(server) { server.hear(packet.contents) }

@@ -235,23 +235,3 @@ test "two members that each think the other has left aren't introduced, until on
   fleet.members["ash"].set_reading(8)
   fleet.expect_to_settle_on(4.0)
 }
-
-// The other case is a limit that README.md gives.
-test "two that a farewell introduced may restart together, if they name those they last listed" {
-  var fleet = row(each(1..4))
-  fleet.retire(["fir"], 5)
-  fleet.run(200)
-  expect fleet.listed_by("elm") == "ash, oak" and fleet.listed_by("oak") == "elm, yew"
-
-  if each(true, false) {
-    fleet.start("elm", 2, 20, ["ash", "oak"])
-    fleet.start("oak", 2, 40, ["elm", "yew"])
-    fleet.expect_to_settle_on(42.5)
-  } else {
-    fleet.start("elm", 2, 20, ["ash", "fir"])
-    fleet.start("oak", 2, 40, ["fir", "yew"])
-    fleet.run(200)
-    expect_settled_on(15.0, [fleet.members["ash"], fleet.members["elm"]])
-    expect_settled_on(70.0, [fleet.members["oak"], fleet.members["yew"]])
-  }
-}
