@@ -20,6 +20,10 @@ These hold for members as they do for peers, except that a leaver has no estimat
 - A neighbor that's listed twice in `share_among` gets two shares.
 - A peer may list itself as a neighbor, and then has to receive that message like any other.
 - The tolerance is taken as given, and is never widened, even if it's finer than an F64 can show.
+- A share agrees if it has positive weight, and both its average and the peer's new one are within the tolerance of the peer's level. The first share, and any that doesn't agree, makes the peer's average the level and starts the count again.
+- A new write-off clears the level and the count. So does a message that tells of one, unless the last from its sender did too.
+- A share counts neither way if it's empty, is the peer's own, or comes with word of a write-off. Nor does a sliver that's on the level but for rounding: it has under 2^-16 of a unit of weight, and is off by at most 2^16 steps each of value and weight.
+- The range that a peer knows of takes in just its own readings in this run, and the range that the sender knew of when it made each message that the peer has accepted.
 - For settling, a share is all that one message newly hands over, so it includes those of the lost messages before it. It leaves out what the peer takes back or gives up when it hears of a restart or ends a write-off. A message that tells of a write-off, or that was meant for an earlier run of the peer, hands over nothing.
 
 ### Write-offs and restarts
